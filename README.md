@@ -1,0 +1,3 @@
+# lasercheck
+
+Checks a laser job against a material card, and orders its outlines.

@@ -1,0 +1,43 @@
+// These tests call the real getsubopt, in its sandbox.
+
+const names: List<Text> = ["power", "speed"]
+
+test "a list is split into names and values" {
+  expect Suboptions.split("speed=12,power=8=0", names) == [:known(1, "12"), :known(0, "8=0")]
+  expect Suboptions.split("power,power=", names) == [:known(0, none), :known(0, "")]
+  expect Suboptions.split("", names) == []
+}
+
+test "only a name's exact spelling is known" {
+  for item in ["pow=1", "powers=1", "Power=1", "pöwer", "=1"] {
+    expect Suboptions.split(item, names) == [:unknown(item)]
+  }
+}
+
+test "a zero byte can't hide the options after it" {
+  expect Suboptions.split("power=1\0,speed=2", names) fails ZeroByte {}
+}
+
+table Piece | text: Str {
+  power     | "power"
+  speed     | "speed"
+  comma     | ","
+  equals    | "="
+  digit     | "7"
+  accent    | "é"
+}
+
+test "getsubopt agrees with a plain split at commas" (pieces: List<Piece>) {
+  list = pieces.map(piece => piece.text).join("")
+  var items = list.split(',').list()
+  if items.last() == "" { _ = items.pop() }  // A comma at the end begins no item.
+
+  var expected = List<Suboption>()
+  for item in items {
+    (name, value) = item.cut('=')
+    position = names.find_where(known => known == name)
+    expected.push(if position is some(at) { :known(at, value) } else { :unknown(item) })
+  }
+
+  expect Suboptions.split(list, names) == expected
+}
