@@ -1,0 +1,76 @@
+// Points, segments and circles. Lengths are whole micrometers, so every yes-or-no answer is exact,
+// even for lines that only just touch.
+
+// 100 m is more than any laser's bed, and keeps the products below within an Int or an i128.
+pub const max_coordinate = 100_000_000
+
+// A circle's edge can be twice as far out as a number in a job.
+pub type Coordinate = Int where -2 * max_coordinate <= it <= 2 * max_coordinate
+pub type Radius = Int where 0 < it <= max_coordinate
+
+pub data Point { x: Coordinate, y: Coordinate }
+pub data Segment { from: Point, to: Point }
+pub data Circle { center: Point, radius: Radius }
+pub data Bounds { low: Point, high: Point }
+
+pub fn squared_distance(a: Point, b: Point) -> Int { dot(a, b, b) }
+
+pub fn distance(a: Point, b: Point) -> F64 { F64(squared_distance(a, b)).sqrt() }
+
+// The cross product of a and b, as seen from `origin`. It's positive if b is to the left of a.
+pub fn cross(origin: Point, a: Point, b: Point) -> Int {
+  (a.x - origin.x) * (b.y - origin.y) - (a.y - origin.y) * (b.x - origin.x)
+}
+
+pub fn dot(origin: Point, a: Point, b: Point) -> Int {
+  (a.x - origin.x) * (b.x - origin.x) + (a.y - origin.y) * (b.y - origin.y)
+}
+
+pub fn Bounds.around(a: Point, b: Point) -> Bounds {
+  Bounds {
+    low: Point { x: min(a.x, b.x), y: min(a.y, b.y) },
+    high: Point { x: max(a.x, b.x), y: max(a.y, b.y) },
+  }
+}
+
+pub fn Bounds.including(self, point: Point) -> Bounds {
+  Bounds { low: Bounds.around(@low, point).low, high: Bounds.around(@high, point).high }
+}
+
+pub fn Bounds.overlaps(self, other: Bounds) -> Bool {
+  @low.x <= other.high.x
+    and other.low.x <= @high.x
+    and @low.y <= other.high.y
+    and other.low.y <= @high.y
+}
+
+pub fn Segment.bounds(self) -> Bounds { Bounds.around(@from, @to) }
+
+// Whether the two have a point in common.
+pub fn Segment.meets(self, other: Segment) -> Bool {
+  @bounds().overlaps(other.bounds()) and @reaches_line_of(other) and other.reaches_line_of(self)
+}
+
+fn Segment.reaches_line_of(self, other: Segment) -> Bool {
+  cross(other.from, other.to, @from).sign() * cross(other.from, other.to, @to).sign() <= 0
+}
+
+// Whether the segment has a point on the circle's line. One that's wholly inside has none.
+pub fn Circle.meets_segment(self, segment: Segment) -> Bool {
+  Segment { from, to } = segment
+  squared_radius = @radius * @radius
+  a = squared_distance(@center, from)
+  b = squared_distance(@center, to)
+  if min(a, b) <= squared_radius { return max(a, b) >= squared_radius }
+
+  // Both ends are outside, so only a point between them can be near enough.
+  if dot(from, to, @center) <= 0 or dot(to, from, @center) <= 0 { return false }
+  area = i128(cross(from, to, @center))
+  area * area <= i128(squared_radius) * squared_distance(from, to)
+}
+
+pub fn Circle.meets(self, other: Circle) -> Bool {
+  (@radius - other.radius).pow(2)
+    <= squared_distance(@center, other.center)
+    <= (@radius + other.radius).pow(2)
+}
