@@ -1,0 +1,63 @@
+const tag: Str = embed "../examples/tag.job"
+
+fn complaint(line: Str) -> Text {
+  job = read(line)
+  expect job.requests.is_empty()
+  job.refusals.map(refusal => refusal.message).join("\n")
+}
+
+test "a job has a material, and outlines with their own options" {
+  job = read(tag)
+  expect job.refusals == [] and job.material == MaterialLine { line: 2, name: "plywood-3mm" }
+  expect job.requests.map(request => (request.line, request.name, request.operation)) == [
+    (4, "tag", :cut),
+    (5, "eyelet", :cut),
+    (6, "label", :engrave),
+    (7, "arrow", :score),
+    (8, "washer", :cut),
+    (9, "bore", :cut),
+  ]
+  expect job.requests[0].choices == Choices { power: 80, passes: 2 }
+  expect job.requests[1].choices == Choices {}
+  expect job.requests[1].shape.start == Point { x: 21_000, y: 30_000 }
+}
+
+test "reading goes on past a faulty line" {
+  job = read("material oak\nmaterial ash\nmaterial\ncircle a 0,0 1 op=cut\nsquare b")
+  expect job.material?.name == "oak" and job.requests.size == 1
+  expect job.refusals.map(refusal => refusal.describe()) == [
+    "line 2: the job already has a material",
+    "line 3: expected material NAME",
+    `line 5: expected material, rect, circle or polygon, but found "square"`,
+  ]
+}
+
+test "no slip in the options leaves a default in force" {
+  expect complaint("circle a 0,0 1 op=cut,pases=2")
+    == `unknown option "pases" (the options are op, power, speed, passes)`
+  expect complaint("circle a 0,0 1 op=score,op=cut") == "op is given more than once"
+  expect complaint("circle a 0,0 1 power=50") == "op isn't given, and it has no default"
+  expect complaint("circle a 0,0 1 op=cut,power=50,5")
+    == `unknown option "5" (the options are op, power, speed, passes)`
+  expect complaint("circle a 0,0 1 op=cut;passes=2")
+    == `unknown operation "cut;passes=2" (the operations are cut, score, engrave)`
+  for list in ["op=cut, passes=2", "op=cut passes=2", "passes=2 op=cut", "op=cut,passes =2"] {
+    expect complaint("circle a 0,0 1 {list}")
+      == "the options have to come last, with commas and no spaces between them"
+  }
+}
+
+test "a shape needs its name and all its numbers" {
+  for line in ["rect", "rect op=cut", "rect 0,0 5,5 op=cut", "rect a 0,0 5,5"] {
+    expect complaint(line) == "expected rect NAME X,Y X,Y op=OPERATION,..."
+  }
+
+  expect complaint("circle a 0,0 op=cut") == "expected circle NAME X,Y RADIUS op=OPERATION,..."
+  expect complaint("circle a 0,0 0 op=cut") == "the radius has to be above 0"
+  expect complaint("rect a 0,0 5 op=cut") == `expected X,Y, but found "5"`
+  expect complaint("polygon a op=cut") == "a polygon needs three different corners"
+  for x in ["100000.001", "-100000.001", "0.0001", "x"] {
+    expect complaint("rect a {x},0 5,5 op=cut")
+      == "\"{x}\" isn't a length from -100000 to 100000 mm, with up to 3 decimals"
+  }
+}
