@@ -1,0 +1,128 @@
+// Decides whether a job may run.
+import ./cards { Card, Material }
+import ./jobs { Job, Request }
+import ./problems { Problem, Refusal }
+import ./settings { Operation, Settings }
+import ./shapes { Shape }
+
+pub data Outline { line: Int, name: Text, shape: Shape, operation: Operation, settings: Settings }
+pub data Approved { material: Text, outlines: List<Outline> }
+pub data Refused { refusals: List<Refusal> }
+
+// Whether the outline is what the member asked for, and is within the card's limits.
+spec fn fulfills(outline: Outline, request: Request, material: Material) -> Bool {
+  outline.line == request.line
+    and outline.name == request.name
+    and outline.shape == request.shape
+    and outline.operation == request.operation
+    and material.recipes.get(outline.operation) is some(recipe)
+    and recipe.allows(outline.settings)
+    and recipe.honors(request.choices, outline.settings)
+}
+
+spec fn is_allowed(request: Request, material: Material) -> Bool {
+  material.recipes.get(request.operation) is some(recipe) and recipe.accepts(request.choices)
+}
+
+spec fn keeps_cuts_apart(requests: [Request]) -> Bool {
+  every i in 0..requests.size {
+    every j in 0..i { not clash(requests[i], requests[j]) }
+  }
+}
+
+// Fails with all of the job's refusals, in the order of its lines.
+pub fn approve(card: Card, job: Job) -> Approved {
+  claim succeeds
+    == (job.refusals.is_empty()
+      and not job.requests.is_empty()
+      and keeps_cuts_apart(job.requests)
+      and job.material is some(named)
+      and card.materials.get(named.name) is some(material)
+      and every request in job.requests { is_allowed(request, material) })
+  claim if succeeds {
+    job.material?.name == result.material
+      and card.materials.get(result.material) is some(material)
+      and result.outlines.size == job.requests.size
+      and every i, outline in result.outlines { fulfills(outline, job.requests[i], material) }
+  }
+
+  var refusals = job.refusals + clashes(job.requests)
+  if job.requests.is_empty() and job.refusals.is_empty() {
+    refusals.push(Refusal { line: none, message: "the job has no outlines" })
+  }
+
+  named = job.material else {
+    refusals.push(Refusal { line: none, message: "the job has no material line" })
+    fail refused(refusals)
+  }
+
+  material = card.materials.get(named.name) else {
+    refusals.push(unlisted(card, named.name).at(named.line))
+    fail refused(refusals)
+  }
+
+  (outlines, beyond_card) = settle_all(job.requests, material)
+  refusals.append(beyond_card)
+  if not refusals.is_empty() { fail refused(refusals) }
+  Approved { material: named.name, outlines }
+}
+
+fn refused(refusals: [Refusal]) -> Refused {
+  Refused { refusals: refusals.sorted_by(refusal => refusal.line else 0) }
+}
+
+fn unlisted(card: Card, name: Str) -> Problem {
+  Problem { message: "{name} isn't on the card (it lists {card.materials.keys().join(", ")})" }
+}
+
+fn settle_all(requests: [Request], material: Material) -> (List<Outline>, List<Refusal>) {
+  claim result.1.is_empty() == every request in requests { is_allowed(request, material) }
+  claim if result.1.is_empty() {
+    result.0.size == requests.size
+      and every i, outline in result.0 { fulfills(outline, requests[i], material) }
+  }
+
+  var outlines = List<Outline>(), refusals = List<Refusal>()
+  for request in requests {
+    outline = settle(request, material) catch problem {
+      refusals.push(problem.at(request.line))
+      continue
+    }
+
+    outlines.push(outline)
+  }
+
+  (outlines, refusals)
+}
+
+fn settle(request: Request, material: Material) -> Outline {
+  claim succeeds == is_allowed(request, material)
+  claim if succeeds { fulfills(result, request, material) }
+
+  Request { line, name, shape, operation, choices } = request
+  recipe = material.recipes.get(operation)
+    else fail Problem { message: "the card doesn't allow op={operation.name} on this material" }
+
+  Outline { line, name, shape, operation, settings: recipe.settle(choices) }
+}
+
+// Cuts that meet can free a piece that neither one surrounds, or run over each other's piece.
+fn clash(a: Request, b: Request) -> Bool {
+  a.operation == :cut and b.operation == :cut and a.shape.meets(b.shape)
+}
+
+fn clashes(requests: [Request]) -> List<Refusal> {
+  claim result.is_empty() == keeps_cuts_apart(requests)
+
+  var refusals = List<Refusal>()
+  for i, request in requests {
+    if requests[..i].first_where(earlier => clash(request, earlier)) is some(other) {
+      refusals.push(Refusal {
+        line: request.line,
+        message: "the cut {request.name} crosses or touches the cut {other.name} on line {other.line}",
+      })
+    }
+  }
+
+  refusals
+}

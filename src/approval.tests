@@ -1,0 +1,52 @@
+const shop: Str = embed "../examples/shop.card"
+const tag: Str = embed "../examples/tag.job"
+
+fn complaints(lines: [Str]) -> List<Text> {
+  _ = approve(cards.read(shop), jobs.read(lines.join("\n"))) catch Refused(stopped) {
+    return stopped.refusals.map(refusal => refusal.describe())
+  }
+
+  []
+}
+
+test "an approved outline has its own settings, and the card's defaults for the rest" {
+  approved = approve(cards.read(shop), jobs.read(tag))
+  expect approved.material == "plywood-3mm" and approved.outlines.size == 6
+  expect approved.outlines[0].settings == Settings { power: 80, speed: 12, passes: 2 }
+  expect approved.outlines[2].settings == Settings { power: 30, speed: 300, passes: 1 }
+}
+
+test "a job needs a listed material, and an outline" {
+  expect complaints(["material pvc", "circle a 0,0 1 op=cut"])
+    == ["line 1: pvc isn't on the card (it lists plywood-3mm, slate)"]
+  expect complaints(["circle a 0,0 1 op=cut"]) == ["the job has no material line"]
+  expect complaints(["material slate"]) == ["the job has no outlines"]
+}
+
+test "the limits are those of the job's own material, and every faulty line is named" {
+  expect complaints([
+    "circle a 0,0 1 op=cut",
+    "circle b 0,0 2 op=engrave,pwr=20",
+    "circle c 0,0 3 op=engrave,power=10",
+    "circle d 0,0 4 op=engrave",
+    "circle e 0,0 5 op=engrave,power=60",
+    "material slate",
+  ])
+    == [
+      "line 1: the card doesn't allow op=cut on this material",
+      `line 2: unknown option "pwr" (the options are op, power, speed, passes)`,
+      "line 3: power=10 is beyond the card's limits of 20..60",
+      "line 4: power isn't given, and the card has no default for it",
+    ]
+}
+
+test "cuts that cross, touch or are the same are refused, but a mark may lie on a cut" {
+  first = "material plywood-3mm\nrect a 0,0 10,10 op=cut"
+  for shape in ["5,5 15,15", "10,0 20,10", "0,2 5,5", "0,0 10,10"] {
+    expect complaints([first, "rect b {shape} op=cut"])
+      == ["line 3: the cut b crosses or touches the cut a on line 2"]
+    expect complaints([first, "rect b {shape} op=score"]) == []
+  }
+
+  expect complaints([first, "rect b 10.001,0 20,10 op=cut"]) == []
+}
