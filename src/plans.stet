@@ -1,0 +1,87 @@
+// The order in which a job's outlines run. routes.stet proposes it, and this module checks it.
+import ./approval { Outline }
+import ./geometry { Point }
+import ./routes { Stop }
+
+// Where the head is when a job begins.
+pub const home = Point { x: 0, y: 0 }
+
+// `order` has indexes into `outlines`. An outline's passes all run in its one turn.
+pub type Plan { pub readonly outlines: List<Outline>, pub readonly order: List<Size> }
+  claim runs_each_once(@order, @outlines.size)
+  claim spares_loose_pieces(@order, @outlines)
+
+spec fn runs_each_once(order: [Size], count: Int) -> Bool {
+  order.size == count
+    and (every index in order { index < count })
+    and every index in 0..count { order.count(each => each == index) == 1 }
+}
+
+// Nothing works on a piece after it has been cut free.
+spec fn spares_loose_pieces(order: [Size], outlines: [Outline]) -> Bool {
+  every late in 0..order.size {
+    every early in 0..late {
+      not must_precede(outlines[order[late]], outlines[order[early]])
+    }
+  }
+}
+
+// No two cuts may meet, as in an approved job. Then cuts nest, so there's always a safe order.
+pub fn Plan.new(take outlines: List<Outline>) -> Plan {
+  claim result.outlines == old outlines
+
+  order = routes.find(home, stops_of(outlines))
+  if not has_each_once(order, outlines.size) or not is_safe(order, outlines) {
+    panic("the route isn't safe to run")
+  }
+
+  Plan { outlines, order }
+}
+
+// Whether `other` is a cut, and any of `work` lands on the piece that it frees.
+fn must_precede(work: Outline, other: Outline) -> Bool {
+  if other.operation != :cut or not work.shape.bounds.overlaps(other.shape.bounds) { return false }
+
+  // If the lines don't meet, each is wholly on one side of the other, so one point tells which.
+  work.shape.meets(other.shape)
+    or other.shape.surrounds(work.shape.start)
+    or (work.operation == :engrave and work.shape.surrounds(other.shape.start))
+}
+
+fn stops_of(outlines: [Outline]) -> List<Stop> {
+  List.filled_by(outlines.size, i => {
+    var followers = List<Size>()
+    for j, other in outlines {
+      if j != i and must_precede(outlines[i], other) { followers.push(j) }
+    }
+
+    Stop { point: outlines[i].shape.start, followers }
+  })
+}
+
+fn has_each_once(order: [Size], count: Size) -> Bool {
+  claim result == runs_each_once(order, count)
+
+  if order.size != count or order.any(index => index >= count) { return false }
+  var turns = List.filled(count, 0)
+  for at, index in order {
+    invariant every other in 0..count { turns[other] == order[..at].count(each => each == other) }
+
+    turns[index] += 1
+  }
+
+  turns.all(n => n == 1)
+}
+
+fn is_safe(order: [Size], outlines: [Outline]) -> Bool {
+  require order.all(index => index < outlines.size)
+  claim result == spares_loose_pieces(order, outlines)
+
+  for late in 0..order.size {
+    for early in 0..late {
+      if must_precede(outlines[order[late]], outlines[order[early]]) { return false }
+    }
+  }
+
+  true
+}

@@ -1,0 +1,89 @@
+import ./cards
+import ./jobs
+import ./settings { Operation }
+
+const shop: Str = embed "../examples/shop.card"
+
+fn outlines_of(lines: [Text]) -> List<Outline> {
+  job = jobs.read("material plywood-3mm\n{lines.join("\n")}")
+  approval.approve(cards.read(shop), job).outlines
+}
+
+fn names_in_order(lines: [Text]) -> Text {
+  plan = Plan(outlines_of(lines))
+  plan.order.map(index => plan.outlines[index].name).join(" ")
+}
+
+test "nested cuts run from the inside out, though the outer ones are nearer" {
+  expect names_in_order([
+    "rect frame 0,0 100,100 op=cut",
+    "rect window 10,10 90,90 op=cut",
+    "circle hole 50,50 20 op=cut",
+    "circle mark 50,50 5 op=score",
+  ]) == "mark hole window frame"
+}
+
+test "a mark that's only partly on a piece comes first too" {
+  expect names_in_order(["rect piece 0,0 50,50 op=cut", "circle mark 60,25 20 op=score"])
+    == "mark piece"
+}
+
+test "an engraving covers a piece within it, but a score goes around it" {
+  piece = "rect piece 10,10 20,20 op=cut"
+  expect names_in_order([piece, "rect around 90,90 0,0 op=engrave"]) == "around piece"
+  expect names_in_order([piece, "rect around 90,90 0,0 op=score"]) == "piece around"
+}
+
+test "an outline in a notch isn't on the piece" {
+  expect names_in_order([
+    "circle spare 15,20 2 op=cut",
+    "polygon cup 0,0 30,0 30,30 20,30 20,10 10,10 10,30 0,30 op=cut",
+  ]) == "cup spare"
+}
+
+test "the checks reject a wrong order" {
+  outlines = outlines_of(["circle outer 0,0 9 op=cut", "circle inner 0,0 1 op=cut"])
+  expect is_safe([1, 0], outlines) and not is_safe([0, 1], outlines)
+  expect has_each_once([1, 0], 2)
+  expect not has_each_once([1, 1], 2) and not has_each_once([1], 2) and not has_each_once([0, 2], 2)
+}
+
+type Offset = Int where 0 <= it <= 15
+data Patch { x: Offset, y: Offset, width: Offset, height: Offset, operation: Operation }
+
+// The model draws each rectangle on a grid, and shares none of the program's geometry.
+fn Patch.area(self) -> List<(Int, Int)> {
+  List.filled_by((@width + 2) * (@height + 2), i => (@x + i % (@width + 2), @y + i / (@width + 2)))
+}
+
+fn Patch.burned(self) -> Set<(Int, Int)> {
+  Set.of(@area().filter(((x, y)) => {
+    @operation == :engrave or x == @x or y == @y or x == @x + @width + 1 or y == @y + @height + 1
+  }))
+}
+
+test "the laser never burns a piece that has come loose" (drawn: [Patch; 10]) {
+  var patches = List<Patch>(), lines = List<Text>(), cut = Set<(Int, Int)>()
+  for patch in drawn {
+    line = "rect r {patch.x},{patch.y} {patch.x + patch.width + 1},{patch.y + patch.height + 1} op={patch.operation.name}"
+    if patch.operation == :cut {
+      if cut.has_any(patch.burned()) {
+        expect outlines_of(lines + [line]) fails approval.Refused { .. }
+        continue
+      }
+
+      cut.add_all(patch.burned())
+    }
+
+    patches.push(patch)
+    lines.push(line)
+  }
+
+  order = Plan(outlines_of(lines)).order
+  expect order.sorted() == List.filled_by(patches.size, i => Size(i))
+  var loose = Set<(Int, Int)>()
+  for index in order {
+    expect not loose.has_any(patches[index].burned())
+    if patches[index].operation == :cut { loose.extend(patches[index].area()) }
+  }
+}
