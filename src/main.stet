@@ -1,12 +1,57 @@
 // lasercheck CARD JOB
+//
+// Exits with 0 if the job may run, 1 if it's refused, 2 if it couldn't be checked, and 3 if the
+// output was lost.
 import cli
+import io
+import system
+import ./approval
+import ./cards { Card }
+import ./jobs
+import ./plans { Plan }
+import ./reports
 
 // Checks a laser job against the shop's material card, and prints the order to run it in.
-data Arguments { card: cli.File, job: cli.File }
+data Arguments {
+  card: cli.File,  // the shop's material card
+  job: cli.File,   // the job's material and outlines
+}
 
 Arguments is cli.Cli { card as "CARD", job as "JOB" }
 
+data Verdict { report: Text, exit_code: u8 }
+
+// A run order is only ever made for a job that was approved, and has all of that job's outlines.
+claim before reports.run_order(_, plan, _) {
+  any approval.approve(_, _) returned approved { plan.outlines == approved.outlines }
+}
+
+fn judge(card: Card, job_text: Str) -> Verdict {
+  approved = approval.approve(card, jobs.read(job_text)) catch refused {
+    return Verdict { report: reports.refusals(refused.refusals), exit_code: 1 }
+  }
+
+  plan = Plan(approved.outlines)
+  Verdict { report: reports.run_order(approved.material, plan, card.machine), exit_code: 0 }
+}
+
+// Prints the message on standard error, with any control characters escaped, and returns the code.
+fn report_error(exit_code: u8, message: Str) -> u8 {
+  io.report(exit_code, "lasercheck: {system.unquoted_line(message)}")
+}
+
 fn main() -> u8 {
-  _ = cli.read<Arguments>("lasercheck") catch e { return cli.report(e) }
-  0
+  arguments = cli.read<Arguments>("lasercheck") catch e { return cli.report(e) }
+  card_text = io.read_text(arguments.card.path()) catch e { return report_error(2, "{e}") }
+  job_text = io.read_text(arguments.job.path()) catch e { return report_error(2, "{e}") }
+  card = cards.read(card_text) catch fault {
+    return report_error(2, "the card can't be used: {fault.describe()}")
+  }
+
+  verdict = judge(card, job_text)
+  io.write_stdout(verdict.report) catch e {
+    return report_error(3, "the output is incomplete: {e}")
+  }
+
+  verdict.exit_code
 }

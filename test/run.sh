@@ -19,5 +19,20 @@ expect_text() {
   grep -qF -- "$2" "$1" || { echo "expected '$2' in $1, but got: $(cat "$1")"; exit 1; }
 }
 
+examples=$(dirname "$0")/../examples
+
+expect_exit 0 "$PROGRAM" "$examples/shop.card" "$examples/tag.job"
+diff "$examples/tag.out" out
+
+expect_exit 1 "$PROGRAM" "$examples/shop.card" "$examples/slips.job"
+expect_text out 'line 4: unknown option "pases"'
+
+expect_exit 2 "$PROGRAM" "$examples/shop.card" missing
+expect_text err 'no such file or folder'
+
+if [ -w /dev/full ]; then
+  expect_exit 3 sh -c '"$@" > /dev/full' sh "$PROGRAM" "$examples/shop.card" "$examples/tag.job"
+fi
+
 expect_exit 0 "$PROGRAM" --help
 expect_text out usage

@@ -1,0 +1,82 @@
+// These tests run the real main on a simulated machine.
+import server/scenarios { CommandResult, run_command, write_file }
+
+const shop: Str = embed "../examples/shop.card"
+const tag: Str = embed "../examples/tag.job"
+const tag_report: Str = embed "../examples/tag.out"
+const slips: Str = embed "../examples/slips.job"
+
+fn with_tool(scene: fn()) {
+  scenarios.run(
+    main,
+    autostart: false,
+    files: [("card", shop), ("tag", tag), ("slips", slips)],
+    scene,
+  )
+}
+
+fn refused(reasons: [Str]) -> CommandResult {
+  lines = reasons.map(reason => "  {reason}\n").join("")
+  CommandResult { exit_code: 1, stdout: "Refused. Nothing in this job may run.\n{lines}" }
+}
+
+test "a good job gets its run order and its time" with scenarios {
+  with_tool(() => {
+    expect run_command("card tag") == CommandResult { stdout: tag_report }
+  })
+}
+
+test "a refused job gets every refusal, and no run order" with scenarios {
+  with_tool(() => {
+    expect run_command("card slips") == refused([
+      `line 4: unknown option "pases" (the options are op, power, speed, passes)`,
+      "line 5: power is given more than once",
+      "line 6: power=75 is beyond the card's limits of 10..50",
+    ])
+
+    write_file("job", "{tag}circle extra 200,30 5 op=cut,passes=4\n")
+    expect run_command("card job")
+      == refused(["line 10: passes=4 is beyond the card's limits of 1..3"])
+
+    write_file("job", "")
+    expect run_command("card job")
+      == refused(["the job has no outlines", "the job has no material line"])
+  })
+}
+
+test "a job can't send control codes to the terminal" with scenarios {
+  with_tool(() => {
+    write_file("job", tag.replace("plywood-3mm", "pvc\u{1b}[2J"))
+    expect run_command("card job")
+      == refused(["line 2: pvc\u{fffd}[2J isn't on the card (it lists plywood-3mm, slate)"])
+
+    write_file("job", tag.replace("bore", "bor\u{1b}"))
+    expect run_command("card job").stdout == tag_report.replace("bore", "bor\u{fffd}")
+  })
+}
+
+test "a missing file or a faulty card gives no verdict" with scenarios {
+  with_tool(() => {
+    for arguments in ["card x", "x tag"] {
+      expect run_command(arguments)
+        == CommandResult { exit_code: 2, stderr: "lasercheck: \"x\": no such file or folder\n" }
+    }
+
+    write_file("card", "material oak")
+    expect run_command("card tag") == CommandResult {
+      exit_code: 2,
+      stderr: "lasercheck: the card can't be used: there's no machine line\n",
+    }
+  })
+}
+
+// Stet damages no input of a test that calls C, so this test does it.
+test "a damaged card or job never causes a panic" (is_card: Bool, position: u16, new_byte: u8?) {
+  var damaged = copy (if is_card { shop } else { tag }).bytes
+  at = Int(position) % damaged.size
+  if new_byte is some(byte) { damaged[at] = byte } else { _ = damaged.remove(at) }
+  text = damaged.utf8_lossy()
+  card = cards.read(if is_card { text } else { shop }) catch _ { return }
+  verdict = judge(card, if is_card { tag } else { text })
+  expect verdict.report.contains("Estimated time") == (verdict.exit_code == 0)
+}
