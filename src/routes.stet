@@ -1,11 +1,19 @@
 // Finds a short route through stops, some of which have to come before others.
 import ./geometry { Point, squared_distance }
 
+// A change is only tried if it joins a stop to one of this many nearest ones.
+const neighbor_count = 10
+
 // `followers` has the indexes of the stops that have to come after this one.
 pub data Stop { point: Point, followers: List<Size> }
 
 // Returns the stops' indexes in order. No stop may follow itself, even through others.
-pub fn find(origin: Point, stops: [Stop]) -> List<Size> { nearest_first(origin, stops) }
+// The route is short, but not always the shortest.
+pub fn find(origin: Point, stops: [Stop]) -> List<Size> {
+  var tour = Tour(origin, stops, nearest_first(origin, stops))
+  tour.shorten()
+  copy tour.order[1..]
+}
 
 // Always goes to the nearest stop that's waiting for no other. A tie goes to the first in the list.
 fn nearest_first(origin: Point, stops: [Stop]) -> List<Size> {
@@ -31,4 +39,116 @@ fn nearest_first(origin: Point, stops: [Stop]) -> List<Size> {
   }
 
   order
+}
+
+// A route that's being shortened. The origin is one more stop, which stays first in `order`.
+// `places` has each stop's position in `order`.
+type Tour { stops: List<Stop>, order: List<Size>, places: List<Size> }
+
+fn Tour.new(origin: Point, stops: [Stop], route: [Size]) -> Tour {
+  var order: List<Size> = [stops.size]
+  order.extend(route)
+  var tour = Tour {
+    stops: stops + [Stop { point: origin, followers: [] }],
+    order,
+    places: List.filled(stops.size + 1, Size(0)),
+  }
+
+  tour.renumber(0, tour.order.size)
+  tour
+}
+
+// Makes changes until none helps. Each saves at least a micrometer, so this ends.
+fn Tour.shorten(edit self) {
+  neighbors = @stops.map(stop => nearest(stop.point, @stops))
+  var has_changed = true
+  while has_changed {
+    has_changed = false
+    for at in 1..@order.size {
+      while @reverse_from(at, neighbors) or @swap_from(at, neighbors) { has_changed = true }
+    }
+  }
+}
+
+fn nearest(point: Point, stops: [Stop]) -> List<Size> {
+  var best = List<(Int, Size)>()
+  for index, stop in stops {
+    distance = squared_distance(point, stop.point)
+    if best.size > neighbor_count and distance >= best[neighbor_count].0 { continue }
+    best.insert(best.partition_point(other => other.0 <= distance), (distance, index))
+    best.truncate(neighbor_count + 1)  // The stop itself is among them.
+  }
+
+  best.map(entry => entry.1)
+}
+
+// Looks for a stretch to run backward, which breaks the leg that arrives at `at`.
+fn Tour.reverse_from(edit self, at: Size, neighbors: [List<Size>]) -> Bool {
+  for stop in neighbors[@order[at - 1]] {
+    other = @places[stop] + 1
+    if @try_reverse(min(at, other), max(at, other)) { return true }
+  }
+
+  for stop in neighbors[@order[at]] {
+    other = @places[stop]
+    if other > 0 and @try_reverse(min(at, other), max(at, other)) { return true }
+  }
+
+  @try_reverse(at, @order.size)
+}
+
+// Looks for a stretch that begins at `at`, to trade places with the one after it. This can move a
+// piece together with its holes, which can't be reversed.
+fn Tour.swap_from(edit self, at: Size, neighbors: [List<Size>]) -> Bool {
+  middles = neighbors[@order[at - 1]].map(stop => Int(@places[stop])) + [at + 1]
+  ends = neighbors[@order[at]].map(stop => @places[stop] + 1) + [@order.size]
+  for middle in middles {
+    if middle <= at or middle == @order.size { continue }
+    if @try_swap(at, middle, middle + 1) { return true }
+    for end in ends {
+      if end > middle and @try_swap(at, middle, end) { return true }
+    }
+  }
+
+  false
+}
+
+// Reverses start..end, if that's shorter and puts no stop after one of its followers.
+fn Tour.try_reverse(edit self, start: Size, end: Size) -> Bool {
+  if end - start < 2 { return false }
+  before = @leg(start - 1, start) + @leg(end - 1, end)
+  after = @leg(start - 1, end - 1) + @leg(start, end)
+  if after >= before or @has_follower(start, end, start, end) { return false }
+  @order[start..end].reverse()
+  @renumber(start, end)
+  true
+}
+
+// Swaps start..middle with middle..end, on the same conditions.
+fn Tour.try_swap(edit self, start: Size, middle: Size, end: Size) -> Bool {
+  before = @leg(start - 1, start) + @leg(middle - 1, middle) + @leg(end - 1, end)
+  after = @leg(start - 1, middle) + @leg(end - 1, start) + @leg(middle - 1, end)
+  if after >= before or @has_follower(start, middle, middle, end) { return false }
+  @order[start..middle].reverse()
+  @order[middle..end].reverse()
+  @order[start..end].reverse()
+  @renumber(start, end)
+  true
+}
+
+// The travel between two positions, in whole micrometers. There's none after the last stop.
+fn Tour.leg(self, from: Size, to: Size) -> Int {
+  if to == @order.size { return 0 }
+  squared_distance(@stops[@order[from]].point, @stops[@order[to]].point).isqrt()
+}
+
+// Whether a stop in start..end has a follower in low..high.
+fn Tour.has_follower(self, start: Size, end: Size, low: Size, high: Size) -> Bool {
+  @order[start..end].any(
+    stop => @stops[stop].followers.any(follower => low <= @places[follower] < high)
+  )
+}
+
+fn Tour.renumber(edit self, start: Size, end: Size) {
+  for at in start..end { @places[@order[at]] = at }
 }

@@ -1,0 +1,75 @@
+import random
+
+const origin = Point { x: 0, y: 0 }
+
+fn travel(stops: [Stop], order: [Size]) -> F64 {
+  var here = origin, total = 0.0
+  for index in order {
+    total += F64(stops[index].point.x - here.x).hypot(F64(stops[index].point.y - here.y))
+    here = stops[index].point
+  }
+
+  total
+}
+
+// Tries every allowed way to finish the route.
+fn least_travel(stops: [Stop], done: [Size]) -> F64 {
+  if done.size == stops.size { return travel(stops, done) }
+  var best = F64.infinity()
+  for next in 0..stops.size {
+    is_waiting = any i in 0..stops.size { not done.has(i) and stops[i].followers.has(next) }
+    if not done.has(next) and not is_waiting {
+      best = min(best, least_travel(stops, done + [next]))
+    }
+  }
+
+  best
+}
+
+// About half of the stops have a follower, which is later in the list, so there's no cycle.
+fn scattered(count: Size, seed: u64, width: Size) -> List<Stop> {
+  var rng = random.new(seed), stops = List<Stop>()
+  for index in 0..count {
+    var followers = List<Size>()
+    follower = index + 1 + rng.below(count)
+    if follower < count { followers.push(follower) }
+    stops.push(Stop { point: Point { x: rng.below(width), y: rng.below(width) }, followers })
+  }
+
+  stops
+}
+
+test "the route doesn't come back for a stop that it passed over" {
+  stops = [1000, 2000, 9000, -1500].map(x => Stop { point: Point { x, y: 0 }, followers: [] })
+  expect nearest_first(origin, stops) == [0, 1, 3, 2]
+  expect find(origin, stops) == [3, 0, 1, 2]
+  expect find(origin, []) == []
+}
+
+// In the narrow field, many stops are on the same point.
+test "a route has each stop once, before its followers" (count: u8, seed: u64, is_narrow: Bool) {
+  stops = scattered(count % 60, seed, if is_narrow { 3 } else { 500_000 })
+  order = find(origin, stops)
+  expect order.sorted() == List.filled_by(stops.size, i => Size(i))
+  for at, index in order {
+    expect stops[index].followers.all(follower => order[at + 1..].has(follower))
+  }
+}
+
+test "small routes are within 1% of the shortest on average, and never worse than nearest first" {
+  var found = 0.0, shortest = 0.0
+  for seed in 0..100 {
+    stops = scattered(7, u64(seed), 500_000)
+    length = travel(stops, find(origin, stops))
+    expect length <= travel(stops, nearest_first(origin, stops))
+    found += length
+    shortest += least_travel(stops, [])
+  }
+
+  expect found <= shortest * 1.01
+}
+
+test "a large route is a tenth shorter than nearest first" {
+  stops = scattered(500, 1, 500_000)
+  expect travel(stops, find(origin, stops)) < 0.9 * travel(stops, nearest_first(origin, stops))
+}
