@@ -15,3 +15,21 @@
 4. An option that I misspell or repeat stops the job. It never leaves a default in force.
 5. Each of my outlines runs once, with exactly the passes, power and speed that I asked for.
 6. A job with any refusal gets no run order, not even for its good outlines.
+
+## Other rules
+- A mark that crosses or touches a cut runs before it, and so does an engraving that covers its piece.
+  A score that only goes around a piece may run at any time.
+- An outline's passes run one after another. Each begins and ends at the outline's first corner, or
+  at a circle's point of greatest X.
+- The head starts at 0,0 and doesn't return there.
+- The estimate is length over speed, where an engraving's length is its area over the spacing. It
+  leaves out speeding up and turning, so a real job takes longer, most of all an engraving.
+- The beam has no width, so any gap between two cuts is enough. The size of the bed isn't checked.
+- Numbers have at most three decimals, and are never rounded. Lengths run from -100,000 to 100,000 mm.
+- A job has one material line, anywhere in the file, and at least one outline.
+- Every faulty line of a job is reported, with the first fault in its shape or options. Settings
+  aren't compared with the card until the material is on it. A card is refused at its first fault.
+- Names are single words, and case matters. An outline's name can't have "=" in it. Outlines may
+  share a name, since the report gives their lines.
+- A word that begins with "#" starts a comment. A comma may end a list of options.
+- A polygon may repeat its first corner at its end.
