@@ -50,3 +50,10 @@ test "cuts that cross, touch or are the same are refused, but a mark may lie on 
 
   expect complaints([first, "rect b 10.001,0 20,10 op=cut"]) == []
 }
+
+test "circles of different sizes are refused from where they touch inside to where they part" {
+  first = "material plywood-3mm\ncircle a 20,20 10 op=cut"
+  expect complaints([first, "circle b 20,{each(25, 32, 35)} 5 op=cut"])
+    == ["line 3: the cut b crosses or touches the cut a on line 2"]
+  expect complaints([first, "circle b 20,{each("24.999", "35.001")} 5 op=cut"]) == []
+}

@@ -1,6 +1,8 @@
+import random
 import ./cards
 import ./jobs
 import ./settings { Operation }
+import ./sketches { Sketch }
 
 const shop: Str = embed "../examples/shop.card"
 
@@ -39,6 +41,16 @@ test "an outline in a notch isn't on the piece" {
     "circle spare 15,20 2 op=cut",
     "polygon cup 0,0 30,0 30,30 20,30 20,10 10,10 10,30 0,30 op=cut",
   ]) == "cup spare"
+}
+
+test "a hole is on its piece at any side of a circle, and near any corner of a polygon" {
+  hole = each("-50,-70", "-50,-30", "-70,-50", "-30,-50")
+  outlines = outlines_of(["circle disc -50,-50 40 op=cut", "circle hole {hole} 3 op=cut"])
+  expect Plan(outlines).order == [1, 0] and not is_safe([0, 1], outlines)
+
+  corners = each("0,0 60,0 30,60", "60,0 30,60 0,0", "30,60 0,0 60,0")
+  flag = outlines_of(["polygon flag {corners} op=cut", "circle hole 30,30 3 op=cut"])
+  expect Plan(flag).order == [1, 0] and not is_safe([0, 1], flag)
 }
 
 test "the checks reject a wrong order" {
@@ -85,5 +97,53 @@ test "the laser never burns a piece that has come loose" (drawn: [Patch; 10]) {
   for index in order {
     expect not loose.has_any(patches[index].burned())
     if patches[index].operation == :cut { loose.extend(patches[index].area()) }
+  }
+}
+
+// The grid's step in mm, from the smallest that a job can have to nearly the largest.
+const scales = [0.001, 1.0, 5000.0]
+
+// This asks about each pair, since a route can be safe by luck.
+test "work precedes a cut just when the model says that it burns the piece" (seed: u64) {
+  var rng = random.new(seed)
+  mm = scales[rng.below(3)]
+  drawn = List.filled_by(12, _ => Sketch.draw(edit rng))
+  marks = outlines_of(drawn.map(sketch => sketch.line("mark", "op=score", mm)))
+  for i, work in drawn {
+    for j, piece in drawn {
+      expect marks[i].shape.meets(marks[j].shape) == work.meets(piece)
+      expect not must_precede(marks[i], marks[j])
+      cut = Outline { ..marks[j], operation: :cut }
+      for operation in Operation.all {
+        expect must_precede(Outline { ..marks[i], operation }, cut)
+          == work.burns(piece, operation == :engrave)
+      }
+    }
+  }
+}
+
+test "no loose piece is burned in a job of circles, rectangles and polygons" (seed: u64) {
+  var rng = random.new(seed), drawn = List<(Sketch, Operation)>(), lines = List<Text>()
+  mm = scales[rng.below(3)]
+  for _ in 0..16 {
+    sketch = Sketch.draw(edit rng)
+    operation = [Operation.cut, :cut, :score, :engrave][rng.below(4)]
+    line = sketch.line("part", "op={operation.name}", mm)
+    if operation == :cut and drawn.any(other => other.1 == :cut and other.0.meets(sketch)) {
+      expect outlines_of(lines + [line]) fails approval.Refused { .. }
+      continue
+    }
+
+    drawn.push((sketch, operation))
+    lines.push(line)
+  }
+
+  order = Plan(outlines_of(lines)).order
+  expect order.sorted() == List.filled_by(drawn.size, i => Size(i))
+  var loose = List<Sketch>()
+  for index in order {
+    (sketch, operation) = drawn[index]
+    expect not loose.any(piece => sketch.burns(piece, operation == :engrave))
+    if operation == :cut { loose.push(sketch) }
   }
 }

@@ -1,4 +1,6 @@
+import random
 import ./geometry { Coordinate, Radius }
+import ./sketches { Spot }
 
 fn at(x: Coordinate, y: Coordinate) -> Point { Point { x, y } }
 
@@ -84,5 +86,20 @@ test "a point is inside just when the line winds around it" (cells: [(Cell, Cell
     }
 
     if not is_on_line { expect shape.surrounds(point) == (angle.abs() > pi) }
+  }
+}
+
+test "a polygon is accepted just when the model finds that it's simple" (seed: u64) {
+  var rng = random.new(seed), grid = List.filled_by(16, i => at(i % 4 - 2, i / 4 - 2))
+  for round in 0..40 {
+    rng.shuffle(edit grid)
+    corners = grid[..3 + round % 4]
+    if sketches.is_simple(corners.map(corner => Spot { x: F64(corner.x), y: F64(corner.y) })) {
+      expect Shape.polygon(corners) succeeds
+    } else {
+      expect Shape.polygon(corners) fails Problem {
+        message: "the polygon crosses or touches itself",
+      }
+    }
   }
 }
