@@ -3,7 +3,7 @@ import ./cards { Card, Material }
 import ./jobs { Job, Request }
 import ./problems { Problem, Refusal }
 import ./settings { Operation, Settings }
-import ./shapes { Shape }
+import ./shapes { Shape, parts_meet }
 
 pub data Outline { line: Int, name: Text, shape: Shape, operation: Operation, settings: Settings }
 pub data Approved { material: Text, outlines: List<Outline> }
@@ -26,7 +26,11 @@ spec fn is_allowed(request: Request, material: Material) -> Bool {
 
 spec fn keeps_cuts_apart(requests: [Request]) -> Bool {
   every i in 0..requests.size {
-    every j in 0..i { not clash(requests[i], requests[j]) }
+    every j in 0..i {
+      if requests[i].operation == :cut and requests[j].operation == :cut {
+        not parts_meet(requests[i].shape, requests[j].shape)
+      }
+    }
   }
 }
 

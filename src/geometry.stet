@@ -1,5 +1,6 @@
 // Points, segments and circles. Lengths are whole micrometers, so every yes-or-no answer is exact,
 // even for lines that only just touch.
+part proofs/geometry
 
 // 100 m is more than any laser's bed, and keeps the products below within an Int or an i128.
 pub const max_coordinate = 100_000_000
@@ -10,7 +11,10 @@ pub type Radius = Int where 0 < it <= max_coordinate
 
 pub data Point { x: Coordinate, y: Coordinate }
 pub data Segment { from: Point, to: Point }
+
 pub data Circle { center: Point, radius: Radius }
+  where center.x.abs() <= max_coordinate and center.y.abs() <= max_coordinate
+
 pub data Bounds { low: Point, high: Point }
 
 pub fn squared_distance(a: Point, b: Point) -> Int { dot(a, b, b) }
@@ -26,6 +30,10 @@ pub fn dot(origin: Point, a: Point, b: Point) -> Int {
   (a.x - origin.x) * (b.x - origin.x) + (a.y - origin.y) * (b.y - origin.y)
 }
 
+pub spec fn Bounds.holds(self, point: Point) -> Bool {
+  @low.x <= point.x <= @high.x and @low.y <= point.y <= @high.y
+}
+
 pub fn Bounds.around(a: Point, b: Point) -> Bounds {
   Bounds {
     low: Point { x: min(a.x, b.x), y: min(a.y, b.y) },
@@ -38,6 +46,10 @@ pub fn Bounds.including(self, point: Point) -> Bounds {
 }
 
 pub fn Bounds.overlaps(self, other: Bounds) -> Bool {
+  claim every point: Point {
+    if @holds(point) and other.holds(point) { result }
+  }
+
   @low.x <= other.high.x
     and other.low.x <= @high.x
     and @low.y <= other.high.y
@@ -55,8 +67,27 @@ fn Segment.reaches_line_of(self, other: Segment) -> Bool {
   cross(other.from, other.to, @from).sign() * cross(other.from, other.to, @to).sign() <= 0
 }
 
+pub spec fn Circle.passes_through(self, point: Point) -> Bool {
+  squared_distance(@center, point) == @radius * @radius
+}
+
+pub fn Circle.bounds(self) -> Bounds {
+  claim every point: Point {
+    if squared_distance(@center, point) <= @radius * @radius { result.holds(point) }
+  } by {
+    legs_within(point.x - @center.x, point.y - @center.y, @radius)
+  }
+
+  Bounds {
+    low: Point { x: @center.x - @radius, y: @center.y - @radius },
+    high: Point { x: @center.x + @radius, y: @center.y + @radius },
+  }
+}
+
 // Whether the segment has a point on the circle's line. One that's wholly inside has none.
 pub fn Circle.meets_segment(self, segment: Segment) -> Bool {
+  claim if result { @bounds().overlaps(segment.bounds()) }
+
   Segment { from, to } = segment
   squared_radius = @radius * @radius
   a = squared_distance(@center, from)
@@ -66,10 +97,18 @@ pub fn Circle.meets_segment(self, segment: Segment) -> Bool {
   // Both ends are outside, so only a point between them can be near enough.
   if dot(from, to, @center) <= 0 or dot(to, from, @center) <= 0 { return false }
   area = i128(cross(from, to, @center))
+  proof if area * area <= squared_radius * squared_distance(from, to) {
+    nearest_point_is_in_bounds(self, segment)
+  }
+
   area * area <= i128(squared_radius) * squared_distance(from, to)
 }
 
 pub fn Circle.meets(self, other: Circle) -> Bool {
+  claim if result { @bounds().overlaps(other.bounds()) } by {
+    legs_within(other.center.x - @center.x, other.center.y - @center.y, @radius + other.radius)
+  }
+
   (@radius - other.radius).pow(2)
     <= squared_distance(@center, other.center)
     <= (@radius + other.radius).pow(2)

@@ -2,6 +2,7 @@
 import ./approval { Outline }
 import ./geometry { Point }
 import ./routes { Stop }
+import ./shapes { parts_meet }
 
 // Where the head is when a job begins.
 pub const home = Point { x: 0, y: 0 }
@@ -21,9 +22,18 @@ spec fn runs_each_once(order: [Size], count: Int) -> Bool {
 spec fn spares_loose_pieces(order: [Size], outlines: [Outline]) -> Bool {
   every late in 0..order.size {
     every early in 0..late {
-      not must_precede(outlines[order[late]], outlines[order[early]])
+      not lands_on_piece(outlines[order[late]], outlines[order[early]])
     }
   }
+}
+
+// Whether `piece` is a cut, and `work` meets its line, begins inside it, or fills an area around
+// it. This doesn't look at bounds, so that a slip in them can't fool both the order and its check.
+spec fn lands_on_piece(work: Outline, piece: Outline) -> Bool {
+  piece.operation == :cut
+    and (parts_meet(work.shape, piece.shape)
+      or piece.shape.surrounds(work.shape.start)
+      or (work.operation == :engrave and work.shape.surrounds(piece.shape.start)))
 }
 
 // No two cuts may meet, as in an approved job. Then cuts nest, so there's always a safe order.
@@ -40,6 +50,8 @@ pub fn Plan.new(take outlines: List<Outline>) -> Plan {
 
 // Whether `other` is a cut, and any of `work` lands on the piece that it frees.
 fn must_precede(work: Outline, other: Outline) -> Bool {
+  claim result == lands_on_piece(work, other)
+
   if other.operation != :cut or not work.shape.bounds.overlaps(other.shape.bounds) { return false }
 
   // If the lines don't meet, each is wholly on one side of the other, so one point tells which.

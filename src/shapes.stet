@@ -1,4 +1,6 @@
 // Closed outlines that don't cross themselves, and how two of them lie.
+part proofs/shapes
+
 import math { pi, tau }
 import ./geometry { Bounds, Circle, Point, Segment, cross, dot }
 import ./problems { Problem }
@@ -7,16 +9,26 @@ type Form = circle(Circle) | polygon(List<Segment>)
 
 // The laser begins and ends each pass at `start`, which is on the line.
 pub type Shape { form: Form, pub readonly start: Point, pub readonly bounds: Bounds }
+  // The line is closed, and its bounds hold all of it.
+  claim match @form {
+    :circle(circle) => @bounds == circle.bounds() and circle.passes_through(@start)
+    :polygon(edges) => is_closed(edges)
+      and @start == edges[0].from
+      and every edge in edges { @bounds.holds(edge.from) and @bounds.holds(edge.to) }
+  }
+
+spec fn is_closed(edges: [Segment]) -> Bool {
+  edges.size >= 3
+    and edges[edges.size - 1].to == edges[0].from
+    and every i in 1..edges.size { edges[i - 1].to == edges[i].from }
+}
 
 pub fn Shape.circle(circle: Circle) -> Shape {
   Circle { center, radius } = circle
   Shape {
     form: :circle(circle),
     start: Point { x: center.x + radius, y: center.y },
-    bounds: Bounds {
-      low: Point { x: center.x - radius, y: center.y - radius },
-      high: Point { x: center.x + radius, y: center.y + radius },
-    },
+    bounds: circle.bounds(),
   }
 }
 
@@ -37,6 +49,16 @@ pub fn Shape.rectangle(corner: Point, opposite: Point) -> Shape {
 pub fn Shape.polygon(corners: [Point]) -> Shape {
   var edges = List<Segment>()
   for i, from in corners {
+    invariant every k in 1..edges.size { edges[k - 1].to == edges[k].from }
+    invariant every edge in edges { corners.has(edge.from) and corners.has(edge.to) }
+    invariant if corners.size > 0 {
+      if edges.is_empty() {
+        corners[i % corners.size] == corners[0]
+      } else {
+        edges[0].from == corners[0] and edges[edges.size - 1].to == corners[i % corners.size]
+      }
+    }
+
     to = corners[(i + 1) % corners.size]
     if from != to { edges.push(Segment { from, to }) }
   }
@@ -52,7 +74,12 @@ pub fn Shape.polygon(corners: [Point]) -> Shape {
 
   start = corners[0]
   var bounds = Bounds.around(start, start)
-  for corner in corners { bounds = bounds.including(corner) }
+  for at, corner in corners {
+    invariant every k in 0..at { bounds.holds(corners[k]) }
+
+    bounds = bounds.including(corner)
+  }
+
   Shape { form: :polygon(edges), start, bounds }
 }
 
@@ -71,8 +98,23 @@ fn touches_itself(edges: [Segment]) -> Bool {
   false
 }
 
+// Whether any part of one line meets any part of the other, with no shortcut by their bounds.
+pub spec fn parts_meet(a: Shape, b: Shape) -> Bool {
+  match (a.form, b.form) {
+    (:circle(first), :circle(second)) => first.meets(second)
+    (:circle(circle), :polygon(edges)) => any edge in edges { circle.meets_segment(edge) }
+    (:polygon(edges), :circle(circle)) => any edge in edges { circle.meets_segment(edge) }
+    (:polygon(edges), :polygon(others)) => any edge in edges {
+      any other in others { other.meets(edge) }
+    }
+  }
+}
+
 // Whether the two lines cross or touch.
 pub fn Shape.meets(self, other: Shape) -> Bool {
+  claim result == parts_meet(self, other)
+  claim if result { @bounds.overlaps(other.bounds) }
+
   if not @bounds.overlaps(other.bounds) { return false }
   match (@form, other.form) {
     (:circle(a), :circle(b)) => a.meets(b)
@@ -91,6 +133,12 @@ fn Shape.meets_segment(self, segment: Segment) -> Bool {
 
 // Whether the point is inside. For a point on the line itself, the answer may be either.
 pub fn Shape.surrounds(self, point: Point) -> Bool {
+  claim if result { @bounds.holds(point) } by {
+    if @form is :polygon(edges) and not @bounds.holds(point) {
+      outer_point_is_outside(edges, @bounds, point)
+    }
+  }
+
   match @form {
     :circle(circle) =>
       geometry.squared_distance(circle.center, point) < circle.radius * circle.radius
