@@ -1,5 +1,6 @@
 // Decides whether a job may run.
 import ./cards { Card, Material }
+import ./geometry { Point }
 import ./jobs { Job, Request }
 import ./problems { Problem, Refusal }
 import ./settings { Operation, Settings }
@@ -8,6 +9,10 @@ import ./shapes { Shape, parts_meet }
 pub data Outline { line: Int, name: Text, shape: Shape, operation: Operation, settings: Settings }
 pub data Approved { material: Text, outlines: List<Outline> }
 pub data Refused { refusals: List<Refusal> }
+
+spec fn Outline.cuts_at(self, point: Point) -> Bool {
+  @operation == :cut and @shape.passes_through(point)
+}
 
 // Whether the outline is what the member asked for, and is within the card's limits.
 spec fn fulfills(outline: Outline, request: Request, material: Material) -> Bool {
@@ -48,6 +53,17 @@ pub fn approve(card: Card, job: Job) -> Approved {
       and card.materials.get(result.material) is some(material)
       and result.outlines.size == job.requests.size
       and every i, outline in result.outlines { fulfills(outline, job.requests[i], material) }
+  }
+
+  // No point is cut by two outlines.
+  claim if succeeds {
+    every i, a in result.outlines {
+      every j, b in result.outlines {
+        every point: Point {
+          if j < i and a.cuts_at(point) { not b.cuts_at(point) }
+        }
+      }
+    }
   }
 
   var refusals = job.refusals + clashes(job.requests)

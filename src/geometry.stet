@@ -58,6 +58,12 @@ pub fn Bounds.overlaps(self, other: Bounds) -> Bool {
 
 pub fn Segment.bounds(self) -> Bounds { Bounds.around(@from, @to) }
 
+pub spec fn Segment.passes_through(self, point: Point) -> Bool {
+  cross(@from, @to, point) == 0
+    and min(@from.x, @to.x) <= point.x <= max(@from.x, @to.x)
+    and min(@from.y, @to.y) <= point.y <= max(@from.y, @to.y)
+}
+
 // Whether the two have a point in common.
 pub fn Segment.meets(self, other: Segment) -> Bool {
   @bounds().overlaps(other.bounds()) and @reaches_line_of(other) and other.reaches_line_of(self)

@@ -23,7 +23,35 @@ spec fn is_closed(edges: [Segment]) -> Bool {
     and every i in 1..edges.size { edges[i - 1].to == edges[i].from }
 }
 
+pub spec fn Shape.passes_through(self, point: Point) -> Bool {
+  match @form {
+    :circle(circle) => circle.passes_through(point)
+    :polygon(edges) => any edge in edges { edge.passes_through(point) }
+  }
+}
+
+pub spec fn Shape.is_circle(self, circle: Circle) -> Bool { @form == :circle(circle) }
+
+// Whether the line goes from each corner to the next, and from the last back to the first.
+pub spec fn Shape.joins(self, corners: [Point]) -> Bool {
+  @form is :polygon(edges) and edges == sides(corners, corners.size) and corners.first() == @start
+}
+
+spec fn sides(corners: [Point], count: Int) -> List<Segment> {
+  require count <= corners.size
+
+  range_list(0, count)
+    .map(i => Segment { from: corners[i], to: corners.get(i + 1) else corners[0] })
+    .filter(side => side.from != side.to)
+}
+
+pub spec fn Shape.is_rectangle(self, a: Point, b: Point) -> Bool {
+  @joins([a, Point { ..a, x: b.x }, b, Point { ..a, y: b.y }])
+}
+
 pub fn Shape.circle(circle: Circle) -> Shape {
+  claim result.is_circle(circle)
+
   Circle { center, radius } = circle
   Shape {
     form: :circle(circle),
@@ -33,6 +61,8 @@ pub fn Shape.circle(circle: Circle) -> Shape {
 }
 
 pub fn Shape.rectangle(corner: Point, opposite: Point) -> Shape {
+  claim if succeeds { result.is_rectangle(corner, opposite) }
+
   if corner.x == opposite.x or corner.y == opposite.y {
     fail Problem { message: "the rectangle has no width or no height" }
   }
@@ -47,8 +77,11 @@ pub fn Shape.rectangle(corner: Point, opposite: Point) -> Shape {
 
 // The last corner is joined to the first. A corner that's repeated at once is counted once.
 pub fn Shape.polygon(corners: [Point]) -> Shape {
+  claim if succeeds { result.joins(corners) }
+
   var edges = List<Segment>()
   for i, from in corners {
+    invariant edges == sides(corners, i)
     invariant every k in 1..edges.size { edges[k - 1].to == edges[k].from }
     invariant every edge in edges { corners.has(edge.from) and corners.has(edge.to) }
     invariant if corners.size > 0 {
@@ -106,6 +139,31 @@ pub spec fn parts_meet(a: Shape, b: Shape) -> Bool {
     (:polygon(edges), :circle(circle)) => any edge in edges { circle.meets_segment(edge) }
     (:polygon(edges), :polygon(others)) => any edge in edges {
       any other in others { other.meets(edge) }
+    }
+  }
+}
+
+// Lines that share a point are always found to meet.
+pub proof fn shapes_meet_at(a: Shape, b: Shape, point: Point) {
+  require a.passes_through(point), b.passes_through(point)
+
+  about a.passes_through(point), b.passes_through(point)
+  claim parts_meet(a, b)
+
+  if a.form is :polygon(edges)
+      and edges.first_where(each => each.passes_through(point)) is some(edge) {
+    if b.form is :circle(circle) { geometry.circle_meets_segment_at(circle, edge, point) }
+    if b.form is :polygon(others)
+        and others.first_where(each => each.passes_through(point)) is some(other) {
+      geometry.segments_meet_at(other, edge, point)
+    }
+  }
+
+  if a.form is :circle(circle) {
+    if b.form is :circle(other) { geometry.circles_meet_at(circle, other, point) }
+    if b.form is :polygon(edges)
+        and edges.first_where(each => each.passes_through(point)) is some(edge) {
+      geometry.circle_meets_segment_at(circle, edge, point)
     }
   }
 }

@@ -58,3 +58,148 @@ proof fn nearest_point_is_in_bounds(circle: Circle, segment: Segment) {
   mean_is_between(from.y - center.y, to.y - center.y, ahead, behind, radius)
   mean_is_between(from.y - center.y, to.y - center.y, ahead, behind, -radius)
 }
+
+// A point on a segment is a weighted mean of its ends.
+proof fn is_mean_of_ends(segment: Segment, point: Point) {
+  spec (from, to) = (segment.from, segment.to)
+  spec (ahead, behind) = (dot(to, from, point), dot(from, to, point))
+
+  require segment.passes_through(point)
+
+  claim ahead >= 0 and behind >= 0 and ahead + behind == squared_distance(from, to)
+  claim from == to or ahead + behind > 0
+  claim (ahead + behind) * point.x == ahead * from.x + behind * to.x
+  claim (ahead + behind) * point.y == ahead * from.y + behind * to.y
+
+  area = cross(from, to, point)
+  prove ahead * (from.x - point.x) + behind * (to.x - point.x) == area * (to.y - from.y)
+  prove ahead * (from.y - point.y) + behind * (to.y - point.y) == area * (from.x - to.x)
+}
+
+proof fn scale_equation(a: Int, b: Int, factor: Int) {
+  require a == b
+  claim a * factor == b * factor
+}
+
+proof fn reaches_line_through(segment: Segment, other: Segment, point: Point) {
+  require segment.passes_through(point), other.passes_through(point)
+  claim segment.reaches_line_of(other)
+
+  (from, to) = (segment.from, segment.to)
+  if from == to {
+    prove point == from
+    return
+  }
+
+  (ahead, behind) = (dot(to, from, point), dot(from, to, point))
+  (first, second) = (cross(other.from, other.to, from), cross(other.from, other.to, to))
+  is_mean_of_ends(segment, point)
+  scale_equation(
+    (ahead + behind) * point.x,
+    ahead * from.x + behind * to.x,
+    other.to.y - other.from.y,
+  )
+  scale_equation(
+    (ahead + behind) * point.y,
+    ahead * from.y + behind * to.y,
+    other.to.x - other.from.x,
+  )
+  prove ahead * first + behind * second == (ahead + behind) * cross(other.from, other.to, point)
+  mean_is_between(first, second, ahead, behind, 0)
+}
+
+// Lines that share a point are always found to meet.
+pub proof fn segments_meet_at(a: Segment, b: Segment, point: Point) {
+  require a.passes_through(point), b.passes_through(point)
+  claim a.meets(b)
+
+  reaches_line_through(a, b, point)
+  reaches_line_through(b, a, point)
+}
+
+proof fn lagrange_identity(origin: Point, a: Point, b: Point) {
+  claim dot(origin, a, b) * dot(origin, a, b) + cross(origin, a, b) * cross(origin, a, b)
+    == squared_distance(origin, a) * squared_distance(origin, b)
+}
+
+pub proof fn circles_meet_at(a: Circle, b: Circle, point: Point) {
+  require a.passes_through(point), b.passes_through(point)
+  claim a.meets(b)
+
+  product = dot(point, a.center, b.center)
+  lagrange_identity(point, a.center, b.center)
+  prove squared_distance(point, a.center) == a.radius * a.radius
+  prove squared_distance(point, b.center) == b.radius * b.radius
+  product_grows(
+    squared_distance(point, a.center),
+    squared_distance(point, b.center),
+    a.radius * a.radius,
+    b.radius * b.radius,
+  )
+  legs_within(product, cross(point, a.center, b.center), a.radius * b.radius)
+  prove squared_distance(a.center, b.center)
+    == a.radius * a.radius + b.radius * b.radius - 2 * product
+}
+
+pub proof fn circle_meets_segment_at(circle: Circle, segment: Segment, point: Point) {
+  require circle.passes_through(point), segment.passes_through(point)
+  claim circle.meets_segment(segment)
+
+  (from, to, center) = (segment.from, segment.to, circle.center)
+  if from == to {
+    prove point == from
+    return
+  }
+
+  // Each squared distance from the center is a part across the segment, and a part along it.
+  (length, area) = (squared_distance(from, to), cross(from, to, center))
+  (foot, place) = (dot(from, to, center), dot(from, to, point))
+  is_mean_of_ends(segment, point)
+  splits_distance(from, to, center, from)
+  splits_distance(from, to, center, to)
+  splits_distance(from, to, center, point)
+  prove dot(to, from, center) == length - foot
+  grows_from_foot(
+    length,
+    area * area,
+    foot,
+    place,
+    squared_distance(center, from),
+    squared_distance(center, point),
+    squared_distance(center, to),
+  )
+  scale_equation(squared_distance(center, point), circle.radius * circle.radius, length)
+}
+
+proof fn splits_distance(from: Point, to: Point, center: Point, point: Point) {
+  spec along = dot(from, to, center) - dot(from, to, point)
+
+  require cross(from, to, point) == 0
+
+  claim squared_distance(from, to) * squared_distance(center, point)
+    == cross(from, to, center) * cross(from, to, center) + along * along
+
+  across = cross(from, to, center) - cross(from, to, point)
+  prove squared_distance(from, to) * squared_distance(center, point)
+    == across * across + along * along
+}
+
+// Along a line, the distance from a center grows on both sides of the nearest point, `foot`.
+proof fn grows_from_foot(
+  length: Int,
+  least: Int,
+  foot: Int,
+  place: Int,
+  at_from: Int,
+  at_place: Int,
+  at_to: Int,
+) {
+  require length > 0, 0 <= place <= length
+  require length * at_from == least + foot * foot
+  require length * at_place == least + (foot - place) * (foot - place)
+  require length * at_to == least + (foot - length) * (foot - length)
+  claim if foot <= place { at_place <= at_to } else { at_place <= at_from }
+  claim if foot <= 0 { at_from <= at_place }
+  claim if foot >= length { at_to <= at_place }
+  claim least <= length * at_place
+}
