@@ -1,10 +1,31 @@
 // Reads a list such as "power=80,speed=12". getsubopt only splits it, and leaves its caller to
 // notice an unknown name, a repeat or a missing value.
 import ./problems { Problem }
-import ./suboptions { Suboption, Suboptions, ZeroByte }
+import ./suboptions { Suboption, Suboptions, ZeroByte, items_of }
+
+// What follows "name=" in the list.
+pub spec fn value_in(list: [u8], name: [u8]) -> [u8]? {
+  item = try items_of(list).first_where(each => each.cut('=').0 == name)
+  item.cut('=').1
+}
+
+// Whether every item is one of the names, with "=" and a value, and no name comes twice.
+pub spec fn is_well_formed(list: [u8], names: [Text]) -> Bool {
+  items = items_of(list)
+  every at, item in items {
+    item.cut('=').1 is not none
+      and (any name in names { name == item.cut('=').0 })
+      and every earlier in 0..at { items[earlier].cut('=').0 != item.cut('=').0 }
+  }
+}
 
 // Returns the value of each name that the list mentions.
 pub fn read(list: Str, names: [Text]) -> Map<Text, Text> {
+  claim succeeds == (is_well_formed(list, names) and not list.has(0))
+  claim if succeeds {
+    every name: Text { result.get(name) == value_in(list, name) }
+  }
+
   items = Suboptions.split(list, names) catch ZeroByte(_) {
     fail Problem { message: "the options have a zero byte in them" }
   }

@@ -41,3 +41,18 @@ test "getsubopt agrees with a plain split at commas" (pieces: List<Piece>) {
 
   expect Suboptions.split(list, names) == expected
 }
+
+test "an answer from C that loses, adds or changes an item is rejected" {
+  list = "power=8,sped=1"
+  expect is_faithful([:known(0, "8"), :unknown("sped=1")], list, names)
+  wrong: List<List<Suboption>> = [
+    [:known(0, "8")],
+    [:known(0, "8"), :unknown("sped=1"), :known(1, "1")],
+    [:known(0, "8"), :known(1, "1")],
+    [:known(0, "80"), :unknown("sped=1")],
+    [:known(2, "8"), :unknown("sped=1")],
+    [:unknown("power=8"), :unknown("sped=1")],
+  ]
+
+  for found in wrong { expect not is_faithful(found, list, names) }
+}
