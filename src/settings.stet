@@ -1,4 +1,5 @@
 // The laser's settings, and the limits that a card puts on them.
+import ./options { value_in }
 import ./problems { Problem }
 
 // Only a cut goes through the sheet. A score marks the line, and an engraving fills the outline.
@@ -20,6 +21,8 @@ pub data Recipe { least: Settings, most: Settings, defaults: Choices = Choices {
 pub const names: List<Text> = ["power", "speed", "passes"]
 
 pub fn read_operation(text: Str) -> Operation {
+  claim if succeeds { result.name == text }
+
   Operation.from_name(text) else fail Problem {
     message: "unknown operation \"{text}\" (the operations are cut, score, engrave)",
   }
@@ -38,6 +41,32 @@ pub fn read_speed(text: Str) -> Speed {
 fn read_passes(text: Str) -> Passes {
   if text.to_int() is some(number) and Passes.of(number) is some(passes) { return passes }
   fail Problem { message: "passes \"{text}\" isn't a whole number from 1 up" }
+}
+
+// Whether the bytes are a text that reads as this number.
+pub spec fn spells(text: [u8], quantity: Quantity) -> Bool {
+  any valid: Text { valid == text and Quantity.read(valid) == quantity }
+}
+
+// Whether each setting is the one that the list of options gives, or is left out of both.
+pub spec fn Choices.are_written_in(self, list: [u8]) -> Bool {
+  (power, speed, passes) =
+    (value_in(list, "power"), value_in(list, "speed"), value_in(list, "passes"))
+  (if @power is some(number) {
+    power is some(text) and spells(text, number)
+  } else {
+    power is none
+  })
+    and (if @speed is some(number) {
+      speed is some(text) and spells(text, number)
+    } else {
+      speed is none
+    })
+    and (if @passes is some(number) {
+      passes is some(text) and parsed_int(text) == number
+    } else {
+      passes is none
+    })
 }
 
 pub fn read_choices(values: Map<Text, Text>) -> Choices {

@@ -2,20 +2,49 @@
 
 pub data Statement { line: Int, words: List<Text> }
 
-// Leaves out blank lines and comments. A comment begins with a word that starts with "#".
+// A comment begins with a word that starts with "#".
+spec fn words_of(line: [u8]) -> List<List<u8>> {
+  words = line.word_list()
+  words[..words.find_where(word => word.starts_with("#")) else words.size]
+}
+
+// Leaves out blank lines and comments.
 pub fn split(text: Str) -> List<Statement> {
+  // Each line that has words is a statement once, with its own number and words.
+  spec lines = text.lines()
+  claim every statement in result {
+    1 <= statement.line <= lines.size
+      and statement.words == words_of(lines[statement.line - 1])
+      and not statement.words.is_empty()
+  }
+
+  claim every index, line in lines {
+    words_of(line).is_empty() or any statement in result { statement.line == index + 1 }
+  }
+
+  claim every j in 0..result.size {
+    every i in 0..j { result[i].line < result[j].line }
+  }
+
   var statements = List<Statement>()
   for index, line in text.lines() {
-    var words = List<Text>()
-    for word in line.words() {
-      if word.starts_with("#") { break }
-      words.push(word)
-    }
-
+    words = split_words(line)
     if not words.is_empty() { statements.push(Statement { line: index + 1, words }) }
   }
 
   statements
+}
+
+fn split_words(line: Str) -> List<Text> {
+  claim result == words_of(line)
+
+  var words = List<Text>()
+  for word in line.words() {
+    if word.starts_with("#") { break }
+    words.push(word)
+  }
+
+  words
 }
 
 expect split("\u{feff}# a job\r\n\r\n  a\tb#1 # why\r\nc")
