@@ -1,8 +1,8 @@
 // The shop's material card: its machine, and what may be done to each material.
-import ./options
+import ./options { is_well_formed, value_in }
 import ./problems { Problem, Refusal }
-import ./settings { Choices, Operation, Quantity, Recipe, Settings, Speed }
-import ./statements
+import ./settings { Choices, Operation, Quantity, Recipe, Settings, Speed, spells }
+import ./statements { Statement }
 
 pub type Spacing = Quantity where it > 0
 
@@ -18,10 +18,84 @@ type Draft {
   latest: Text? = none,
 }
 
+// The name on the last material line.
+spec fn last_material(written: [Statement]) -> Text? {
+  last = try written.last()
+  if last.words is ["material", name] { name } else { last_material(written[..written.size - 1]) }
+}
+
+// Whether the words are a line for this operation, with just this recipe's limits and defaults.
+spec fn gives_recipe(words: [Text], operation: Operation, recipe: Recipe) -> Bool {
+  (words is [_, _] or words is [_, _, "defaults", _])
+    and words[0] == operation.name
+    and gives_limits(words[1], recipe.least, recipe.most)
+    and recipe.defaults.are_written_in(words.get(3) else "")
+}
+
+spec fn gives_limits(list: [u8], least: Settings, most: Settings) -> Bool {
+  is_well_formed(list, settings.names)
+    and value_in(list, "power") is some(power)
+    and value_in(list, "speed") is some(speed)
+    and value_in(list, "passes") is some(passes)
+    and spells(ends_of(power).0, least.power)
+    and spells(ends_of(power).1, most.power)
+    and spells(ends_of(speed).0, least.speed)
+    and spells(ends_of(speed).1, most.speed)
+    and parsed_int(ends_of(passes).0) == least.passes
+    and parsed_int(ends_of(passes).1) == most.passes
+}
+
+// The two ends of "LOW..HIGH". A single value is both.
+spec fn ends_of(range: [u8]) -> ([u8], [u8]) {
+  dots = first_split_index(range, "..", 0)
+  if dots < 0 { (range, range) } else { (range[..dots], range[dots + 2..]) }
+}
+
+// Whether each material is one that the statements list, and each of its recipes stands under it.
+pub spec fn are_written(materials: Map<Text, Material>, written: [Statement]) -> Bool {
+  every name, material in materials {
+    (any statement in written { statement.words == ["material", name] })
+      and every operation, recipe in material.recipes {
+        any at, statement in written {
+          last_material(written[..at]) == name and gives_recipe(statement.words, operation, recipe)
+        }
+      }
+  }
+}
+
+// Whether the materials have all that the statement at `at` says about them.
+spec fn is_kept(materials: Map<Text, Material>, written: [Statement], at: Int) -> Bool {
+  require 0 <= at < written.size
+
+  match written[at].words {
+    ["machine", _] => true
+    ["material", name] => materials.has(name)
+    else => last_material(written[..at]) is some(name)
+      and materials.get(name) is some(material)
+      and any operation, recipe in material.recipes {
+        gives_recipe(written[at].words, operation, recipe)
+      }
+  }
+}
+
 // Fails at the first fault, since a card with any fault can't be trusted.
 pub fn read(text: Str) -> Card {
+  claim if succeeds { are_written(result.materials, statements.split(text)) }
+
+  // No line is passed over, or overruled by a later one.
+  claim if succeeds {
+    every at in 0..statements.split(text).size {
+      is_kept(result.materials, statements.split(text), at)
+    }
+  }
+
   var draft = Draft {}
-  for statement in statements.split(text) {
+  written = statements.split(text)
+  for at, statement in written {
+    invariant draft.latest == last_material(written[..at])
+    invariant are_written(draft.materials, written)
+    invariant every earlier in 0..at { is_kept(draft.materials, written, earlier) }
+
     draft.add(statement.words) catch problem { fail problem.at(statement.line) }
   }
 
@@ -74,13 +148,10 @@ fn read_machine(list: Str) -> Machine {
 }
 
 fn read_recipe(limits: Str, defaults: Str) -> Recipe {
-  var lows = Map<Text, Text>(), highs = Map<Text, Text>()
-  for name, range in options.read(limits, settings.names) {
-    (low, high) = range.cut_text("..")
-    lows[name] = low
-    highs[name] = high else low
-  }
+  claim if succeeds { gives_limits(limits, result.least, result.most) }
+  claim if succeeds { result.defaults.are_written_in(defaults) }
 
+  (lows, highs) = split_ranges(options.read(limits, settings.names))
   least = read_limits(lows)
   most = read_limits(highs)
   if least.power > most.power or least.speed > most.speed or least.passes > most.passes {
@@ -98,6 +169,25 @@ fn read_recipe(limits: Str, defaults: Str) -> Recipe {
   })
 
   recipe
+}
+
+fn split_ranges(ranges: Map<Text, Text>) -> (Map<Text, Text>, Map<Text, Text>) {
+  claim every name: Text {
+    if ranges.get(name) is some(range) {
+      result.0.get(name) == ends_of(range).0 and result.1.get(name) == ends_of(range).1
+    } else {
+      not result.0.has(name) and not result.1.has(name)
+    }
+  }
+
+  var lows = Map<Text, Text>(), highs = Map<Text, Text>()
+  for name, range in ranges {
+    (low, high) = range.cut_text("..")
+    lows[name] = low
+    highs[name] = high else low
+  }
+
+  (lows, highs)
 }
 
 fn read_limits(values: Map<Text, Text>) -> Settings {
