@@ -6,7 +6,7 @@ import ./cards { Machine }
 import ./estimates { Estimate }
 import ./plans { Plan }
 import ./problems { Refusal }
-import ./settings { Quantity, show }
+import ./settings { Quantity, show, spells }
 
 table Column | heading: Str | align: Align {
   step       | "Step"       | :right
@@ -20,17 +20,46 @@ table Column | heading: Str | align: Align {
   seconds    | "Seconds"    | :right
 }
 
+// The row's cell under this heading.
+spec fn under(heading: [u8], headings: [Text], row: [Text]) -> Text? {
+  row.get(try headings.find_where(each => each == heading))
+}
+
+spec fn shows(headings: [Text], row: [Text], outline: Outline) -> Bool {
+  under("Outline", headings, row) == outline.name
+    and under("Line", headings, row) == "{outline.line}"
+    and under("Operation", headings, row) == outline.operation.name
+    and under("Power", headings, row) is some(power)
+    and spells(power, outline.settings.power)
+    and under("Speed", headings, row) is some(speed)
+    and spells(speed, outline.settings.speed)
+    and under("Passes", headings, row) == "{outline.settings.passes}"
+}
+
 pub fn run_order(material: Str, plan: Plan, machine: Machine) -> Text {
+  claim result.contains(step_table(plan, machine))
+
+  Estimate { travel_mm, travel_seconds, work_seconds } = Estimate.of(plan, machine)
+  "Material: {printf.replace_control_chars(material)}\n\n"
+    + step_table(plan, machine)
+    + "\nTravel: {travel_mm.to_fixed(1)} mm in {travel_seconds.to_fixed(1)} s\n"
+    + "Estimated time: {duration(work_seconds + travel_seconds)}\n"
+}
+
+fn step_table(plan: Plan, machine: Machine) -> Text {
+  // Below the headings, each step has one row, with its own outline's settings.
+  claim any unicode.format_table(cells, _) returned text {
+    result == text
+      and cells.size == plan.order.size + 1
+      and every at, index in plan.order { shows(cells[0], cells[at + 1], plan.outlines[index]) }
+  }
+
   var rows: List<List<Text>> = [Column.all.map(column => Text(column.heading))]
   for at, index in plan.order {
     rows.push(Column.all.map(column => cell(column, at + 1, plan.outlines[index], machine)))
   }
 
-  Estimate { travel_mm, travel_seconds, work_seconds } = Estimate.of(plan, machine)
-  "Material: {printf.replace_control_chars(material)}\n\n"
-    + unicode.format_table(rows, Column.all.map(column => column.align))
-    + "\nTravel: {travel_mm.to_fixed(1)} mm in {travel_seconds.to_fixed(1)} s\n"
-    + "Estimated time: {duration(work_seconds + travel_seconds)}\n"
+  unicode.format_table(rows, Column.all.map(column => column.align))
 }
 
 fn cell(column: Column, step: Int, outline: Outline, machine: Machine) -> Text {

@@ -154,4 +154,10 @@ fn beyond_limits(name: Str, value: Str, least: Str, most: Str) -> Problem {
   Problem { message: "{name}={value} is beyond the card's limits of {least}..{most}" }
 }
 
-pub fn show(quantity: Quantity) -> Text { quantity.text().without_trailing_zeros() }
+pub fn show(quantity: Quantity) -> Text {
+  claim Quantity.read(result) == quantity
+
+  // std promises that the full text reads back, but says nothing of the shorter one.
+  short = quantity.text().without_trailing_zeros()
+  if Quantity.read(short) == quantity { short } else { quantity.text() }
+}

@@ -50,3 +50,11 @@ test "a value that can't be read isn't rounded or left to the default" {
     expect complaint("passes", value) == "passes \"{value}\" isn't a whole number from 1 up"
   }
 }
+
+test show {
+  0      => "0"
+  0.001  => "0.001"
+  12.5   => "12.5"
+  100    => "100"
+  -10.05 => "-10.05"
+}
