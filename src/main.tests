@@ -1,4 +1,5 @@
 // These tests run the real main on a simulated machine.
+import random { Rng }
 import server/scenarios { CommandResult, run_command, write_file }
 
 const shop: Str = embed "../examples/shop.card"
@@ -79,4 +80,144 @@ test "a damaged card or job never causes a panic" (is_card: Bool, position: u16,
   card = cards.read(if is_card { text } else { shop }) catch _ { return }
   verdict = judge(card, if is_card { tag } else { text })
   expect verdict.report.contains("Estimated time") == (verdict.exit_code == 0)
+}
+
+// The model keeps each setting as a whole number of thousandths.
+table Knob | heading: Str | step: Int | largest: Int {
+  power    | "Power"      | 1         | 100_000
+  speed    | "Speed"      | 1         | 2_000_000
+  passes   | "Passes"     | 1000      | 40_000
+}
+
+data Range { low: Int, high: Int, default: Int? }
+
+const materials: List<Text> = ["oak", "Oak", "oak-3mm"]
+const operations: List<Text> = ["cut", "score", "engrave"]
+
+// For each material and operation that's allowed, `ranges` has a range for each knob.
+data ModelCard { text: Text, ranges: Map<(Text, Text), List<Range>> }
+
+// `settings` is none if the line has to be refused.
+data ModelLine { operation: Text, options: Text, settings: List<Text>? }
+
+fn spelled(thousandths: Int) -> Text { "{F64(thousandths) / 1000.0}" }
+
+fn Knob.between(self, low: Int, high: Int, edit rng: Rng) -> Int {
+  low + @step * rng.below((high - low) / @step + 1)
+}
+
+fn ModelCard.draw(edit rng: Rng) -> ModelCard {
+  var card = ModelCard { text: "machine travel=200,spacing=0.1\n", ranges: Map() }
+  for material in materials {
+    card.text.add("material {material}\n")
+    for operation in operations {
+      if rng.below(8) == 0 { continue }
+      var ranges = List<Range>(), limits = List<Text>(), defaults = List<Text>()
+      for knob in Knob.all {
+        low = knob.between(knob.step, knob.largest, edit rng)
+        high = if rng.below(4) == 0 { low } else { knob.between(low, knob.largest, edit rng) }
+        default: Int? = if rng.below(3) == 0 { none } else { knob.between(low, high, edit rng) }
+        ranges.push(Range { low, high, default })
+        limits.push(
+          "{knob.name}={spelled(low)}" + (if low == high { "" } else { "..{spelled(high)}" })
+        )
+        if default is some(value) { defaults.push("{knob.name}={spelled(value)}") }
+      }
+
+      rng.shuffle(edit limits)
+      card.text.add("{operation} {limits.join(",")}")
+      card.text.add(if defaults.is_empty() { "\n" } else { " defaults {defaults.join(",")}\n" })
+      card.ranges[(material, operation)] = ranges
+    }
+  }
+
+  card
+}
+
+// Most lines are good. The rest are just past a limit, lack a setting, or have a slip in them.
+fn ModelLine.draw(card: ModelCard, material: Text, edit rng: Rng) -> ModelLine {
+  operation = operations[rng.below(3)]
+  ranges = card.ranges.get((material, operation))
+    else return ModelLine { operation, options: "op={operation}", settings: none }
+
+  var items: List<Text> = ["op={operation}"], allowed = List<Text>()
+  for knob in Knob.all {
+    Range { low, high, default } = ranges[Int(knob)]
+    chosen: Int? = match rng.below(40) {
+      0 => low - knob.step
+      1 => high + knob.step
+      2..=7 => low
+      8..=13 => high
+      14..=23 => none
+      else => knob.between(low, high, edit rng)
+    }
+
+    if chosen is some(value) { items.push("{knob.name}={spelled(value)}") }
+    if (chosen else default) is some(value) and low <= value <= high {
+      allowed.push(spelled(value))
+    }
+  }
+
+  has_slip = rng.below(8) == 0
+  if has_slip {
+    item = items[rng.below(items.size)]
+    items.push([item, item.replace("=", "s="), item.upper_ascii()][rng.below(3)])
+  }
+
+  rng.shuffle(edit items)
+  is_good = allowed.size == ranges.size and not has_slip
+  ModelLine { operation, options: items.join(","), settings: if is_good { allowed } else { none } }
+}
+
+// The outlines are apart, and don't run in the order of their lines.
+fn job_of(material: Str, lines: [ModelLine]) -> Text {
+  var job = ""
+  for i, line in lines {
+    job.add("circle n{i + 1} {i * 7 % 23 * 10},0 1 {line.options}\n")
+  }
+
+  "{job}material {material}\n"
+}
+
+// The cells under these headings, for each of the report's rows.
+fn printed_rows(report: Str, wanted: [Str]) -> List<List<Text>> {
+  rows = report.lines().split_where(line => line.is_empty())[1].map(line => line.words().list())
+  columns = wanted.map(heading => rows[0].find(heading) else panic("a heading is missing"))
+  rows[1..].map(row => columns.map(column => Text(row[column])))
+}
+
+test "just the lines that a model refuses are refused, and the rest print their own settings" (
+  seed: u64,
+) {
+  var rng = random.new(seed)
+  model = ModelCard.draw(edit rng)
+  card = cards.read(model.text)
+  material = materials[rng.below(3)]
+  lines = List.filled_by(12, _ => ModelLine.draw(model, material, edit rng))
+
+  var faulty = List<Text>()
+  for i, line in lines {
+    if line.settings is none { faulty.push("  line {i + 1}") }
+  }
+
+  if not faulty.is_empty() {
+    refusal = judge(card, job_of(material, lines))
+    expect refusal.exit_code == 1
+    expect refusal.report.lines()[1..].map(line => Text(line.cut(':').0)) == faulty
+  }
+
+  good = lines.filter(line => line.settings is not none)
+  if good.is_empty() { return }
+  var expected = List<List<Text>>()
+  for i, line in good {
+    var row: List<Text> = ["n{i + 1}", "{i + 1}", line.operation]
+    row.extend(line.settings else panic("the line is good"))
+    expected.push(row)
+  }
+
+  verdict = judge(card, job_of(material, good))
+  headings = ["Outline", "Line", "Operation"] + Knob.all.map(knob => knob.heading)
+  expect verdict.exit_code == 0
+  expect printed_rows(verdict.report, headings).sorted() == expected.sorted()
+  expect judge(card, job_of("OAK", good)).exit_code == 1
 }
