@@ -53,3 +53,13 @@ test "a recipe has all its limits, and defaults within them" {
   expect complaint("{top}etch {limits}")
     == `line 3: unknown operation "etch" (the operations are cut, score, engrave)`
 }
+
+test "each setting's range has to rise, and to hold its default" {
+  (rising, falling) = each(("40..90", "90..40"), ("5..30", "30..5"), ("1..3", "3..1"))
+  expect complaint("{top}cut {limits.replace(rising, falling)}")
+    == "line 3: a range has to give its lower limit first"
+
+  (default, range) = each(("power=39", "40..90"), ("speed=4", "5..30"), ("passes=4", "1..3"))
+  expect complaint("{top}cut {limits} defaults {default}")
+    == "line 3: {default} is beyond the card's limits of {range}"
+}

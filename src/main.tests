@@ -27,6 +27,15 @@ test "a good job gets its run order and its time" with scenarios {
   })
 }
 
+test "the times are those of the card's own machine, and a start keeps its signs" {
+  card = cards.read(shop.replace("travel=200,spacing=0.1", "spacing=0.5,travel=25"))
+  report = judge(card, "material slate\nrect a -30,-40 70,0 op=engrave,power=20").report
+
+  // That's 80 lines of 100 mm at 200 mm/s.
+  expect printed_rows(report, ["Start", "Seconds"]) == [["-30,-40", "40.0"]]
+  expect report.ends_with("Travel: 50.0 mm in 2.0 s\nEstimated time: 42 s\n")
+}
+
 test "a refused job gets every refusal, and no run order" with scenarios {
   with_tool(() => {
     expect run_command("card slips") == refused([

@@ -53,6 +53,14 @@ test "a hole is on its piece at any side of a circle, and near any corner of a p
   expect Plan(flag).order == [1, 0] and not is_safe([0, 1], flag)
 }
 
+test "the largest circle has its hole, even when its center is as far out as it may be" {
+  (x, y) = (each(-100_000, 100_000), each(-100_000, 100_000))
+  expect names_in_order([
+    "circle disc {x},{y} 100000 op=cut",
+    "circle hole {x},{y} 99999.999 op=cut",
+  ]) == "hole disc"
+}
+
 test "the checks reject a wrong order" {
   outlines = outlines_of(["circle outer 0,0 9 op=cut", "circle inner 0,0 1 op=cut"])
   expect is_safe([1, 0], outlines) and not is_safe([0, 1], outlines)
