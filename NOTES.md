@@ -26,10 +26,12 @@
   leaves out speeding up and turning, so a real job takes longer, most of all an engraving.
 - The beam has no width, so any gap between two cuts is enough. The size of the bed isn't checked.
 - Numbers have at most three decimals, and are never rounded. Lengths run from -100,000 to 100,000 mm.
+- A number may have a sign, and any but a count of passes may have an exponent, as in 5e1.
 - A job has one material line, anywhere in the file, and at least one outline.
 - Every faulty line of a job is reported, with the first fault in its shape or options. Settings
   aren't compared with the card until the material is on it. A card is refused at its first fault.
 - Names are single words, and case matters. An outline's name can't have "=" in it. Outlines may
   share a name, since the report gives their lines.
+- A line ends at LF, CR LF or CR, and one file may mix them.
 - A word that begins with "#" starts a comment. A comma may end a list of options.
 - A polygon may repeat its first corner at its end.

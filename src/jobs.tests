@@ -22,6 +22,12 @@ test "a job has a material, and outlines with their own options" {
   expect job.requests[1].shape.start == Point { x: 21_000, y: 30_000 }
 }
 
+test "a comment never hides the next line, however the lines end" {
+  end = each("\n", "\r\n", "\r")
+  job = read("material oak\nrect tag 0,0 50,50 op=cut # the tag{end}circle hole 9,9 3 op=cut\n")
+  expect job.requests.map(request => (request.line, request.name)) == [(2, "tag"), (3, "hole")]
+}
+
 test "reading goes on past a faulty line" {
   job = read("material oak\nmaterial ash\nmaterial\ncircle a 0,0 1 op=cut\nsquare b")
   expect job.material?.name == "oak" and job.requests.size == 1

@@ -11,7 +11,7 @@ spec fn words_of(line: [u8]) -> List<List<u8>> {
 // Leaves out blank lines and comments.
 pub fn split(text: Str) -> List<Statement> {
   // Each line that has words is a statement once, with its own number and words.
-  spec lines = text.lines()
+  spec lines = with_line_feeds(text).lines()
   claim every statement in result {
     1 <= statement.line <= lines.size
       and statement.words == words_of(lines[statement.line - 1])
@@ -27,13 +27,16 @@ pub fn split(text: Str) -> List<Statement> {
   }
 
   var statements = List<Statement>()
-  for index, line in text.lines() {
+  for index, line in with_line_feeds(text).lines() {
     words = split_words(line)
     if not words.is_empty() { statements.push(Statement { line: index + 1, words }) }
   }
 
   statements
 }
+
+// An editor shows a lone CR as a line's end, so a comment mustn't run on past one.
+fn with_line_feeds(text: Str) -> Text { text.replace("\r\n", "\n").replace("\r", "\n") }
 
 fn split_words(line: Str) -> List<Text> {
   claim result == words_of(line)
