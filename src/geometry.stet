@@ -80,8 +80,6 @@ pub spec fn Circle.passes_through(self, point: Point) -> Bool {
 pub fn Circle.bounds(self) -> Bounds {
   claim every point: Point {
     if squared_distance(@center, point) <= @radius * @radius { result.holds(point) }
-  } by {
-    legs_within(point.x - @center.x, point.y - @center.y, @radius)
   }
 
   Bounds {

@@ -161,6 +161,8 @@ pub proof fn shapes_meet_at(a: Shape, b: Shape, point: Point) {
 
   if a.form is :circle(circle) {
     if b.form is :circle(other) { geometry.circles_meet_at(circle, other, point) }
+
+    // This mirrors the first case.
     if b.form is :polygon(edges)
         and edges.first_where(each => each.passes_through(point)) is some(edge) {
       geometry.circle_meets_segment_at(circle, edge, point)

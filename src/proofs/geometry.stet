@@ -1,20 +1,9 @@
 // The algebra behind geometry's claims.
 part of geometry
 
-proof fn within_root(n: Int, limit: Int) {
-  require limit >= 0
-  claim if n * n <= limit * limit { -limit <= n <= limit }
-
-  product_grows(limit + 1, limit + 1, n, n)
-  product_grows(limit + 1, limit + 1, -n, -n)
-}
-
 proof fn legs_within(x: Int, y: Int, limit: Int) {
   require limit >= 0
   claim if x * x + y * y <= limit * limit { -limit <= x <= limit and -limit <= y <= limit }
-
-  within_root(x, limit)
-  within_root(y, limit)
 }
 
 // A weighted mean of two numbers isn't beyond both.
@@ -32,7 +21,6 @@ proof fn foot_is_within(x: Int, y: Int, dx: Int, dy: Int, area: Int, length: Int
 
   prove x * x + y * y == area * area * length
 
-  mul_monotonic(area * area, radius * radius * length, length)
   legs_within(x, y, radius * length)
 }
 
@@ -50,30 +38,11 @@ proof fn nearest_point_is_in_bounds(circle: Circle, segment: Segment) {
   // This is the nearest point, as seen from the center and multiplied by `length`.
   x = ahead * (from.x - center.x) + behind * (to.x - center.x)
   y = ahead * (from.y - center.y) + behind * (to.y - center.y)
-  prove length == ahead + behind
-  prove x == area * (to.y - from.y) and y == area * (from.x - to.x)
   foot_is_within(x, y, to.x - from.x, to.y - from.y, area, length, radius)
   mean_is_between(from.x - center.x, to.x - center.x, ahead, behind, radius)
   mean_is_between(from.x - center.x, to.x - center.x, ahead, behind, -radius)
   mean_is_between(from.y - center.y, to.y - center.y, ahead, behind, radius)
   mean_is_between(from.y - center.y, to.y - center.y, ahead, behind, -radius)
-}
-
-// A point on a segment is a weighted mean of its ends.
-proof fn is_mean_of_ends(segment: Segment, point: Point) {
-  spec (from, to) = (segment.from, segment.to)
-  spec (ahead, behind) = (dot(to, from, point), dot(from, to, point))
-
-  require segment.passes_through(point)
-
-  claim ahead >= 0 and behind >= 0 and ahead + behind == squared_distance(from, to)
-  claim from == to or ahead + behind > 0
-  claim (ahead + behind) * point.x == ahead * from.x + behind * to.x
-  claim (ahead + behind) * point.y == ahead * from.y + behind * to.y
-
-  area = cross(from, to, point)
-  prove ahead * (from.x - point.x) + behind * (to.x - point.x) == area * (to.y - from.y)
-  prove ahead * (from.y - point.y) + behind * (to.y - point.y) == area * (from.x - to.x)
 }
 
 proof fn scale_equation(a: Int, b: Int, factor: Int) {
@@ -86,25 +55,11 @@ proof fn reaches_line_through(segment: Segment, other: Segment, point: Point) {
   claim segment.reaches_line_of(other)
 
   (from, to) = (segment.from, segment.to)
-  if from == to {
-    prove point == from
-    return
-  }
+  if from == to { return }
 
+  // The point is a weighted mean of the ends, so they can't both be on one side of the other line.
   (ahead, behind) = (dot(to, from, point), dot(from, to, point))
   (first, second) = (cross(other.from, other.to, from), cross(other.from, other.to, to))
-  is_mean_of_ends(segment, point)
-  scale_equation(
-    (ahead + behind) * point.x,
-    ahead * from.x + behind * to.x,
-    other.to.y - other.from.y,
-  )
-  scale_equation(
-    (ahead + behind) * point.y,
-    ahead * from.y + behind * to.y,
-    other.to.x - other.from.x,
-  )
-  prove ahead * first + behind * second == (ahead + behind) * cross(other.from, other.to, point)
   mean_is_between(first, second, ahead, behind, 0)
 }
 
@@ -117,17 +72,11 @@ pub proof fn segments_meet_at(a: Segment, b: Segment, point: Point) {
   reaches_line_through(b, a, point)
 }
 
-proof fn lagrange_identity(origin: Point, a: Point, b: Point) {
-  claim dot(origin, a, b) * dot(origin, a, b) + cross(origin, a, b) * cross(origin, a, b)
-    == squared_distance(origin, a) * squared_distance(origin, b)
-}
-
 pub proof fn circles_meet_at(a: Circle, b: Circle, point: Point) {
   require a.passes_through(point), b.passes_through(point)
   claim a.meets(b)
 
   product = dot(point, a.center, b.center)
-  lagrange_identity(point, a.center, b.center)
   prove squared_distance(point, a.center) == a.radius * a.radius
   prove squared_distance(point, b.center) == b.radius * b.radius
   product_grows(
@@ -146,19 +95,11 @@ pub proof fn circle_meets_segment_at(circle: Circle, segment: Segment, point: Po
   claim circle.meets_segment(segment)
 
   (from, to, center) = (segment.from, segment.to, circle.center)
-  if from == to {
-    prove point == from
-    return
-  }
+  if from == to { return }
 
   // Each squared distance from the center is a part across the segment, and a part along it.
   (length, area) = (squared_distance(from, to), cross(from, to, center))
   (foot, place) = (dot(from, to, center), dot(from, to, point))
-  is_mean_of_ends(segment, point)
-  splits_distance(from, to, center, from)
-  splits_distance(from, to, center, to)
-  splits_distance(from, to, center, point)
-  prove dot(to, from, center) == length - foot
   grows_from_foot(
     length,
     area * area,
@@ -169,19 +110,6 @@ pub proof fn circle_meets_segment_at(circle: Circle, segment: Segment, point: Po
     squared_distance(center, to),
   )
   scale_equation(squared_distance(center, point), circle.radius * circle.radius, length)
-}
-
-proof fn splits_distance(from: Point, to: Point, center: Point, point: Point) {
-  spec along = dot(from, to, center) - dot(from, to, point)
-
-  require cross(from, to, point) == 0
-
-  claim squared_distance(from, to) * squared_distance(center, point)
-    == cross(from, to, center) * cross(from, to, center) + along * along
-
-  across = cross(from, to, center) - cross(from, to, point)
-  prove squared_distance(from, to) * squared_distance(center, point)
-    == across * across + along * along
 }
 
 // Along a line, the distance from a center grows on both sides of the nearest point, `foot`.

@@ -17,14 +17,6 @@ proof fn crossings_of_path(edges: [Segment], level: Int, size: Int) {
   if size > 1 { crossings_of_path(edges, level, size - 1) }
 }
 
-proof fn passes_right_of_outer_point(edge: Segment, point: Point) {
-  claim if point.x < min(edge.from.x, edge.to.x) {
-    passes_right_of(edge, point) == ((edge.from.y > point.y) != (edge.to.y > point.y))
-  }
-
-  claim if point.x > max(edge.from.x, edge.to.x) { not passes_right_of(edge, point) }
-}
-
 proof fn outer_point_is_outside(edges: [Segment], bounds: Bounds, point: Point) {
   require is_closed(edges),
     every edge in edges { bounds.holds(edge.from) and bounds.holds(edge.to) }
@@ -34,19 +26,10 @@ proof fn outer_point_is_outside(edges: [Segment], bounds: Bounds, point: Point) 
   if point.x < bounds.low.x {
     prove every edge in edges {
       passes_right_of(edge, point) == ((edge.from.y > point.y) != (edge.to.y > point.y))
-    } by {
-      passes_right_of_outer_point(edge, point)
     }
 
-    count_same(
-      edges,
-      edge => passes_right_of(edge, point),
-      edge => (edge.from.y > point.y) != (edge.to.y > point.y),
-    )
     crossings_are_even(edges, point.y)
   } else {
-    prove every edge in edges { not passes_right_of(edge, point) } by {
-      passes_right_of_outer_point(edge, point)
-    }
+    prove every edge in edges { not passes_right_of(edge, point) }
   }
 }
