@@ -65,24 +65,38 @@ Any default may be left out, and a job then has to give that setting.
 ## How sure it is
 
 **Proved**
-- Once a list of options has been split, an unknown, repeated or valueless one is refused, and no
-  value is lost. A power, speed or number of passes that can't be read never counts as left out.
-- Once a job and a card have been read, the job is approved exactly when it has outlines, no line was
-  faulty, its material is listed, no two cuts were found to meet, and the card allows every
-  outline's operation and settings.
-- Each approved outline has the passes, power and speed that it asked for. A default fills only what
-  was left out.
-- A run order is made only for an approved job, and from all of its outlines.
+- *The job.* Each outline has the name, shape, operation, power, speed and passes that are written on
+  its own line. Every line with words on it becomes an outline, the material or a refusal, and none
+  becomes two outlines. A line with an unknown, repeated or valueless option, or a value that can't
+  be read, is refused.
+- *The card.* Its materials are just those that it lists. Each operation's limits and defaults are
+  those written under that material, and no such line is passed over or overruled.
+- *Approval.* A job is approved exactly when it has outlines, no line was faulty, its material is
+  listed, no two cuts were found to meet, and the card allows every outline's operation and settings.
+  Each outline keeps the settings that it asked for, and a default fills only what was left out.
+- *Geometry.* Two cuts that pass through the same point are never approved, if that point is on whole
+  micrometers. The bounding boxes that speed up the search never change which outlines are found to
+  meet, or to lie on a piece.
+- *The report.* A run order is made only for an approved job, from all of its outlines, and from the
+  two files that were named. Each step has one row, whose cells have its outline's name, line,
+  operation, power, speed and passes under those headings. A refused job gets only its refusals.
 
-**Checked on every run.** Before anything is printed, the order is checked to have each outline
-exactly once, and to put nothing after the cut of a piece that it was found to lie on. The check is
-proved to mean that. If it failed, the program would stop with 101 and print no order.
+**Checked on every run.** Each check is proved to mean what's said here. If one failed, the program
+would stop with 101 and print no order.
+- Each answer from glibc's `getsubopt`, which runs in a sandbox, has just the items that were written
+  between the commas. The proofs about options rest on this check, since nothing is proved about C.
+- The order has each outline exactly once, and puts nothing after the cut of a piece that it was
+  found to lie on. This check shares its geometry with the code that makes the order.
 
 **Only tested**
-- The splitting, which glibc's `getsubopt` does in a sandbox, and the rest of reading the two files.
-- Finding which outlines meet or lie on a piece. It uses exact whole numbers, and is compared with
-  simpler models.
+- The rest of the geometry: lines that meet between whole micrometers, that lines which are apart
+  aren't found to meet, what lies inside an outline, and whether a polygon touches itself. A model
+  that shares none of that code judges generated circles, rectangles and polygons, both in pairs and
+  as whole run orders.
+- That a good line of a job or a card is accepted, and that a refusal names the right line. Generated
+  cards and jobs are compared with a model, from their text to the printed rows.
 - That a safe order is always found, and that it's short. It isn't always the shortest.
-- The estimate, and the printed report.
+- Line endings other than LF, the card's machine line, the estimate, the Step and Start columns,
+  laying the cells out as a table, and the wording of refusals.
 
 A job of 10,000 outlines takes about a second, and one of 50,000 about half a minute.
