@@ -67,3 +67,8 @@ test "a shape needs its name and all its numbers" {
       == "\"{x}\" isn't a length from -100000 to 100000 mm, with up to 3 decimals"
   }
 }
+
+test "a polygon with no name doesn't lose its first corner to the name" {
+  expect complaint("polygon 100,100 0,100 0,0 100,0 op=cut")
+    == `expected the polygon's name, with no "," in it, but found "100,100"`
+}
