@@ -1,3 +1,6 @@
+import random
+import ./sketches { Sketch }
+
 const tag: Str = embed "../examples/tag.job"
 
 fn complaint(line: Str) -> Text {
@@ -71,4 +74,22 @@ test "a shape needs its name and all its numbers" {
 test "a polygon with no name doesn't lose its first corner to the name" {
   expect complaint("polygon 100,100 0,100 0,0 100,0 op=cut")
     == `expected the polygon's name, with no "," in it, but found "100,100"`
+}
+
+test "a slip in a line's name or spaces never gives another shape" (seed: u64) {
+  var rng = random.new(seed)
+  line = Sketch.draw(edit rng).line("part", "op=cut")
+  [intended] = read(line).requests else panic("a sketch is a good line")
+
+  // The name is left out, or a space is lost, or becomes something that doesn't part words.
+  var slips: List<Text> = [line.replace(" part ", " ")]
+  for at, byte in line.bytes {
+    if byte != ' ' { continue }
+    for gap in ["", "\u{a0}", ",", ":"] { slips.push("{line[..at]}{gap}{line[at + 1..]}") }
+  }
+
+  for slip in slips {
+    job = read(slip)
+    expect job.refusals.size == 1 or job.requests.map(request => request.shape) == [intended.shape]
+  }
 }
