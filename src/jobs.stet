@@ -132,6 +132,13 @@ fn read_request(statement: Statement) -> Request {
     }
   }
 
+  // A polygon has any number of corners, so one that's taken for its name wouldn't be missed.
+  if kind == :polygon and words[1].has(',') {
+    fail Problem {
+      message: "expected the polygon's name, with no \",\" in it, but found \"{words[1]}\"",
+    }
+  }
+
   shape = read_shape(kind, words[2..last])
   values = options.read(words[last], option_names)
   operation = values.get("op")
