@@ -93,3 +93,8 @@ test "a slip in a line's name or spaces never gives another shape" (seed: u64) {
     expect job.refusals.size == 1 or job.requests.map(request => request.shape) == [intended.shape]
   }
 }
+
+test "a comment ends at Unicode's line separator" {
+  job = read("material oak\nrect tag 0,0 50,50 op=cut # the tag\u{2028}circle hole 9,9 3 op=cut\n")
+  expect job.requests.map(request => request.name) == ["tag", "hole"]
+}
