@@ -32,6 +32,7 @@
   aren't compared with the card until the material is on it. A card is refused at its first fault.
 - Names are single words, and case matters. An outline's name can't have "=" in it, and a polygon's
   can't have "," either. Outlines may share a name, since the report gives their lines.
-- A line ends at LF, CR LF or CR, and one file may mix them.
+- A line ends at LF, CR LF, CR, a vertical tab, a form feed, or Unicode's NEL, LS or PS. One file may
+  mix them.
 - A word that begins with "#" starts a comment. A comma may end a list of options.
 - A polygon may repeat its first corner at its end.

@@ -35,8 +35,14 @@ pub fn split(text: Str) -> List<Statement> {
   statements
 }
 
-// An editor shows a lone CR as a line's end, so a comment mustn't run on past one.
-fn with_line_feeds(text: Str) -> Text { text.replace("\r\n", "\n").replace("\r", "\n") }
+// An editor or a terminal may show any of these as a line's end, so a comment mustn't run past one.
+const line_endings: List<Text> = ["\r\n", "\r", "\u{b}", "\u{c}", "\u{85}", "\u{2028}", "\u{2029}"]
+
+fn with_line_feeds(text: Str) -> Text {
+  var plain = Text(text)
+  for ending in line_endings { plain = plain.replace(ending, "\n") }
+  plain
+}
 
 fn split_words(line: Str) -> List<Text> {
   claim result == words_of(line)
