@@ -1,0 +1,41 @@
+#!/bin/sh
+# Runs jobs whose outlines have many corners through the built program. Each takes a few seconds,
+# and would take minutes if every edge were compared with every other.
+set -e
+set -u
+
+# Prints wavy outlines with these operations in turn, from the outermost to the innermost.
+contours() {
+  awk -v count="$1" -v corners="$2" -v operations="$3" 'BEGIN {
+    print "material plywood-3mm"
+    kinds = split(operations, operation, " ")
+    for (i = count; i > 0; i--) {
+      printf "polygon level-%d", i
+      for (j = 0; j < corners; j++) {
+        angle = 6.283185307 * j / corners
+        radius = (20 + 260 * i / count) * (1 + sin(5 * angle) / 5)
+        printf " %.3f,%.3f", 400 + radius * cos(angle), 400 + radius * sin(angle)
+      }
+      printf " op=%s\n", operation[i % kinds + 1]
+    }
+  }'
+}
+
+# Checks that the job is approved in time, that each level runs once, and none after a cut around it.
+expect_safe() {
+  contours "$@" > job
+  timeout 60 "$PROGRAM" "$(dirname "$0")/../examples/shop.card" job > out ||
+    { echo "contours $*: exit code $?, where 124 means that it took over a minute"; exit 1; }
+
+  awk -v count="$1" '
+    $1 ~ /^[0-9]+$/ {
+      level = substr($2, 7) + 0
+      if (seen[level]++ || level < loose) { print "out of order: " $0; failed = 1 }
+      if ($4 == "cut") loose = level
+      steps++
+    }
+    END { exit failed || steps != count }
+  ' out
+}
+
+expect_safe 200 2000 cut  # A relief map, which is stacked from rings.
