@@ -39,3 +39,5 @@ expect_safe() {
 }
 
 expect_safe 200 2000 cut  # A relief map, which is stacked from rings.
+expect_safe 200 4000 "cut score engrave"  # Marks are compared with cuts in the same way.
+expect_safe 1 1000000 cut  # A traced picture, whose edges are compared with its own.
