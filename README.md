@@ -99,4 +99,5 @@ would stop with 101 and print no order.
 - Line endings other than LF, the card's machine line, the estimate, the Step and Start columns,
   laying the cells out as a table, and the wording of refusals.
 
-A job of 10,000 outlines takes about a second, and one of 50,000 about half a minute.
+A job of 10,000 outlines takes about a second, and one of 50,000 about half a minute. A map of 200
+nested contours, with 2,000 corners each, takes about a second.

@@ -4,16 +4,24 @@ part proofs/shapes
 import math { pi, tau }
 import ./geometry { Bounds, Circle, Point, Segment, cross, dot }
 import ./problems { Problem }
+import ./stretches { Stretch }
 
 type Form = circle(Circle) | polygon(List<Segment>)
 
 // The laser begins and ends each pass at `start`, which is on the line.
-pub type Shape { form: Form, pub readonly start: Point, pub readonly bounds: Bounds }
+// `parts` has a polygon's edges again, in stretches. A circle has none.
+pub type Shape {
+  form: Form,
+  parts: List<Stretch>,
+  pub readonly start: Point,
+  pub readonly bounds: Bounds,
+}
   // The line is closed, and its bounds hold all of it.
   claim match @form {
     :circle(circle) => @bounds == circle.bounds() and circle.passes_through(@start)
     :polygon(edges) => is_closed(edges)
       and @start == edges[0].from
+      and stretches.cover(@parts, edges)
       and every edge in edges { @bounds.holds(edge.from) and @bounds.holds(edge.to) }
   }
 
@@ -55,6 +63,7 @@ pub fn Shape.circle(circle: Circle) -> Shape {
   Circle { center, radius } = circle
   Shape {
     form: :circle(circle),
+    parts: [],
     start: Point { x: center.x + radius, y: center.y },
     bounds: circle.bounds(),
   }
@@ -101,7 +110,8 @@ pub fn Shape.polygon(corners: [Point]) -> Shape {
   }
 
   // Such a line would also free scraps that don't count as inside it.
-  if touches_itself(edges) {
+  parts = stretches.split(edges)
+  if touches_itself(edges, parts) {
     fail Problem { message: "the polygon crosses or touches itself" }
   }
 
@@ -113,19 +123,17 @@ pub fn Shape.polygon(corners: [Point]) -> Shape {
     bounds = bounds.including(corner)
   }
 
-  Shape { form: :polygon(edges), start, bounds }
+  Shape { form: :polygon(edges), parts, start, bounds }
 }
 
-fn touches_itself(edges: [Segment]) -> Bool {
+fn touches_itself(edges: [Segment], parts: [Stretch]) -> Bool {
   for i, edge in edges {
     next = edges[(i + 1) % edges.size]
     turns_back = cross(edge.to, edge.from, next.to) == 0 and dot(edge.to, edge.from, next.to) > 0
     if turns_back { return true }
 
-    // Neighbors share a corner, and the first edge is the last one's neighbor.
-    for j in i + 2..(if i == 0 { edges.size - 1 } else { edges.size }) {
-      if edge.meets(edges[j]) { return true }
-    }
+    // Every edge meets itself and its two neighbors.
+    if parts.sum(part => part.count_meeting(edge)) > 3 { return true }
   }
 
   false
@@ -178,16 +186,16 @@ pub fn Shape.meets(self, other: Shape) -> Bool {
   if not @bounds.overlaps(other.bounds) { return false }
   match (@form, other.form) {
     (:circle(a), :circle(b)) => a.meets(b)
-    (:polygon(edges), _) => edges.any(edge => other.meets_segment(edge))
-    (_, :polygon(edges)) => edges.any(edge => @meets_segment(edge))
+    (:polygon(_), _) => @parts.any(part => other.meets_stretch(part))
+    (_, :polygon(_)) => other.parts.any(part => @meets_stretch(part))
   }
 }
 
-fn Shape.meets_segment(self, segment: Segment) -> Bool {
-  if not @bounds.overlaps(segment.bounds()) { return false }
+fn Shape.meets_stretch(self, stretch: Stretch) -> Bool {
+  if not @bounds.overlaps(stretch.bounds) { return false }
   match @form {
-    :circle(circle) => circle.meets_segment(segment)
-    :polygon(edges) => edges.any(edge => edge.meets(segment))
+    :circle(circle) => stretch.edges.any(edge => circle.meets_segment(edge))
+    :polygon(_) => @parts.any(part => stretch.meets(part))
   }
 }
 

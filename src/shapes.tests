@@ -103,3 +103,27 @@ test "a polygon is accepted just when the model finds that it's simple" (seed: u
     }
   }
 }
+
+test "a polygon of many corners is judged as the model judges it, wherever it's dented" (
+  seed: u64,
+) {
+  var rng = random.new(seed)
+  count = 7 + rng.below(40)
+  var spots = List.filled_by(count, i => {
+    angle = tau * F64(i) / F64(count)
+    Spot { x: (20.0 * angle.cos()).round(), y: (20.0 * angle.sin()).round() }
+  })
+
+  dented = rng.below(count)
+  spots[dented] = spots[dented].nudged(30, edit rng)
+  corners = spots.map(spot => at(spot.x.to_int_clamped(-50, 50), spot.y.to_int_clamped(-50, 50)))
+
+  // A corner that's repeated at once is counted once.
+  spots.dedup()
+  if spots.first() == spots.last() { _ = spots.pop() }
+  if sketches.is_simple(spots) {
+    expect Shape.polygon(corners) succeeds
+  } else {
+    expect Shape.polygon(corners) fails Problem { message: "the polygon crosses or touches itself" }
+  }
+}
