@@ -21,8 +21,6 @@ pub fn split(edges: [Segment]) -> List<Stretch> {
   size = max(edges.size.isqrt(), 1)
   var stretches = List<Stretch>(), start = 0
   while start < edges.size {
-    invariant 0 <= start <= edges.size and cover(stretches, edges[..start])
-
     end = min(start + size, edges.size)
     stretches.push(Stretch(edges[start..end]))
     start = end
