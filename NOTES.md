@@ -7,6 +7,17 @@
   outline of its own. So both are refused, and a member has to leave a gap.
 - **Where do defaults come from?** The spec mentions them and gives none. Here the card may give
   them, for each material and operation. The operation has no default, so nothing is cut by accident.
+- **How wide is the beam?** Here it has no width, so any gap between cuts is enough. A real beam
+  would burn through a gap of 0.001 mm, and could free a scrap that a later step then marks. The card
+  could give a least gap, and a job with a narrower one would be refused.
+- **How large is the bed?** It isn't checked, so an outline 14 m wide, or one left of home, is
+  approved. The card could give the bed's size.
+- **Is the same mark twice a mistake?** Each line is held to the card by itself, so a score that's
+  pasted twice runs twice, and may burn its line with more passes than the card allows. Such a repeat
+  could be refused, as a repeated cut is.
+- **Should a material's lines be indented?** Indenting means nothing here. So if a material's line is
+  commented out or deleted and its operations are left, they pass to the material above, unless that
+  one has them already. The card could name the material on each line.
 
 ## What must always hold
 1. Everything that I put on a piece is finished before that piece is cut free.
@@ -24,7 +35,6 @@
 - The head starts at 0,0 and doesn't return there.
 - The estimate is length over speed, where an engraving's length is its area over the spacing. It
   leaves out speeding up and turning, so a real job takes longer, most of all an engraving.
-- The beam has no width, so any gap between two cuts is enough. The size of the bed isn't checked.
 - Numbers have at most three decimals, and are never rounded. Lengths run from -100,000 to 100,000 mm.
 - A number may have a sign, and any but a count of passes may have an exponent, as in 5e1.
 - A job has one material line, anywhere in the file, and at least one outline.

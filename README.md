@@ -49,7 +49,8 @@ Each outline has a shape, a name, its lengths in mm, and then its options, with 
 | `speed` | mm/s | the card's default |
 | `passes` | a whole number | the card's default |
 
-Two cuts may not cross or touch, and a polygon may not cross or touch itself.
+Two cuts may not cross or touch, and a polygon may not cross or touch itself. A polygon's name can't
+have a comma in it, so that a corner is never taken for the name.
 
 ## Writing a card
 
@@ -95,9 +96,12 @@ would stop with 101 and print no order.
   as whole run orders.
 - That a good line of a job or a card is accepted, and that a refusal names the right line. Generated
   cards and jobs are compared with a model, from their text to the printed rows.
+- That a missing name or a lost space never changes an outline's shape. The proofs take a line's
+  second word as its name.
 - That a safe order is always found, and that it's short. It isn't always the shortest.
-- Line endings other than LF, the card's machine line, the estimate, the Step and Start columns,
-  laying the cells out as a table, and the wording of refusals.
+- That every refusal is printed, and that an unreadable file or a faulty card exits with 2.
+- Line endings other than LF, the card's machine line, the estimate, the report's Material line, its
+  Step and Start columns, laying the cells out as a table, and the wording of refusals.
 
 A job of 10,000 outlines takes about a second, and one of 50,000 about half a minute. A map of 200
 nested contours, with 2,000 corners each, takes about a second.
