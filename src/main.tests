@@ -230,3 +230,23 @@ test "just the lines that a model refuses are refused, and the rest print their 
   expect printed_rows(verdict.report, headings).sorted() == expected.sorted()
   expect judge(card, job_of("OAK", good)).exit_code == 1
 }
+
+test "an operation that has lost its material line makes the card faulty" with scenarios {
+  card = [
+    "machine travel=200,spacing=0.1",
+    "material slate",
+    "  engrave power=10..50,speed=100..400,passes=1..2 defaults power=25,speed=300,passes=1",
+    each("# material acrylic", ""),
+    "  cut power=40..90,speed=5..30,passes=1..3 defaults power=70,speed=12,passes=1",
+  ].join("\n")
+
+  with_tool(() => {
+    write_file("card", card)
+    write_file("job", "material slate\nrect a 0,0 30,10 op=cut\n")
+    expect run_command("card job") == CommandResult {
+      exit_code: 2,
+      stderr: "lasercheck: the card can't be used: "
+        + "line 5: cut is under no material, since the lines of slate end at line 4\n",
+    }
+  })
+}
