@@ -1,3 +1,5 @@
+import random
+
 const shop: Str = embed "../examples/shop.card"
 const top = "machine travel=200,spacing=0.1\nmaterial oak\n"
 const limits = "power=40..90,speed=5..30,passes=1..3"
@@ -62,4 +64,71 @@ test "each setting's range has to rise, and to hold its default" {
   (default, range) = each(("power=39", "40..90"), ("speed=4", "5..30"), ("passes=4", "1..3"))
   expect complaint("{top}cut {limits} defaults {default}")
     == "line 3: {default} is beyond the card's limits of {range}"
+}
+
+const endings: List<Text> = ["\n", "\r\n", "\r", "\u{2028}"]
+
+const comment_marks: List<Text> = ["#", "# ", "## ", "  #\t", "# # ", "#\u{a0}"]
+
+test "commenting out any lines of a card never allows anything new" (seed: u64) {
+  var rng = random.new(seed), lines: List<Text> = ["machine travel=200,spacing=0.1"]
+  for material in 1..=4 {
+    lines.push("material m{material}")
+    for operation in Operation.all {
+      if rng.below(3) == 0 {
+        lines.push("{operation.name} power={material},speed=5,passes=1")
+      }
+    }
+  }
+
+  whole = read(lines.join("\n"))
+  for edit line in lines[1..] {
+    if rng.below(3) == 0 { line = comment_marks[rng.below(comment_marks.size)] + line }
+  }
+
+  edited = read(lines.join(endings[rng.below(endings.size)])) catch _ { return }
+  for name, material in edited.materials {
+    for operation, recipe in material.recipes {
+      expect whole.materials.get(name)?.recipes.get(operation) == recipe
+    }
+  }
+}
+
+const enders: List<Text> = ["", " \t", "# material ash", "#material", " ## # material of old # x"]
+
+const remarks: List<Text> = [
+  "#",
+  "# materials",
+  "# Material ash",
+  "# material: ash",
+  "# material#",
+  "# the material ash",
+  "# cut {limits}",
+]
+
+test "a card is faulty at just the first operation that's below its material's end" (seed: u64) {
+  var rng = random.new(seed), lines: List<Text> = ["material m0"]
+  var unused = Operation.all.list(), has_ended = false, stray: Text? = none
+  machine_line = 2 + rng.below(11)
+  for line in 2..=12 {
+    kind = rng.below(8)
+    if line == machine_line {
+      lines.push("machine travel=200,spacing=0.1")
+    } else if kind == 0 {
+      lines.push(enders[rng.below(enders.size)])
+      has_ended = true
+    } else if kind <= 2 {
+      lines.push(remarks[rng.below(remarks.size)])
+    } else if kind <= 5 and unused.pop() is some(operation) {
+      lines.push("{operation.name} {limits} # material ash")
+      if has_ended and stray is none { stray = "line {line}" }
+    } else {
+      lines.push("material m{line}")
+      unused = Operation.all.list()
+      has_ended = false
+    }
+  }
+
+  fault = complaint(lines.join(endings[rng.below(endings.size)]))
+  expect fault.map(message => Text(message.cut(':').0)) == stray
 }
