@@ -15,9 +15,6 @@
 - **Is the same mark twice a mistake?** Each line is held to the card by itself, so a score that's
   pasted twice runs twice, and may burn its line with more passes than the card allows. Such a repeat
   could be refused, as a repeated cut is.
-- **Should a material's lines be indented?** Indenting means nothing here. So if a material's line is
-  commented out or deleted and its operations are left, they pass to the material above, unless that
-  one has them already. The card could name the material on each line.
 
 ## What must always hold
 1. Everything that I put on a piece is finished before that piece is cut free.
@@ -45,4 +42,6 @@
 - A line ends at LF, CR LF, CR, a vertical tab, a form feed, or Unicode's NEL, LS or PS. One file may
   mix them.
 - A word that begins with "#" starts a comment. A comma may end a list of options.
+- A comment ends a material's lines only if its first word is just `material`, so `# Material` and
+  `# material:` don't. Tabs and no-break spaces count as spaces there. A machine line ends nothing.
 - A polygon may repeat its first corner at its end.

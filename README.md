@@ -63,6 +63,10 @@ have a comma in it, so that a corner is never taken for the name.
 engraving's lines in mm. A material allows only the operations under it. Limits include both ends.
 Any default may be left out, and a job then has to give that setting.
 
+A material's lines end at a blank line, or at a comment line whose first word is `material`, such as
+`# material acrylic`. An operation after that, and before the next material line, makes the card
+faulty. Other comments end nothing, so a single operation can be commented out.
+
 ## How sure it is
 
 **Proved**
@@ -71,7 +75,8 @@ Any default may be left out, and a job then has to give that setting.
   becomes two outlines. A line with an unknown, repeated or valueless option, or a value that can't
   be read, is refused.
 - *The card.* Its materials are just those that it lists. Each operation's limits and defaults are
-  those written under that material, and no such line is passed over or overruled.
+  those written under that material, and no such line is passed over or overruled. No operation
+  comes after a line that was found to end its material.
 - *Approval.* A job is approved exactly when it has outlines, no line was faulty, its material is
   listed, no two cuts were found to meet, and the card allows every outline's operation and settings.
   Each outline keeps the settings that it asked for, and a default fills only what was left out.
@@ -96,6 +101,7 @@ would stop with 101 and print no order.
   as whole run orders.
 - That a good line of a job or a card is accepted, and that a refusal names the right line. Generated
   cards and jobs are compared with a model, from their text to the printed rows.
+- Which lines of a card end a material.
 - That a missing name or a lost space never changes an outline's shape. The proofs take a line's
   second word as its name.
 - That a safe order is always found, and that it's short. It isn't always the shortest.

@@ -1,4 +1,5 @@
 // The shop's material card: its machine, and what may be done to each material.
+import unicode
 import ./options { is_well_formed, value_in }
 import ./problems { Problem, Refusal }
 import ./settings { Choices, Operation, Quantity, Recipe, Settings, Speed, spells }
@@ -11,11 +12,13 @@ pub data Machine { travel: Speed, spacing: Spacing }
 pub data Material { recipes: Map<Operation, Recipe> = Map() }
 pub data Card { machine: Machine, materials: Map<Text, Material> }
 
-// The part of a card that has been read. Recipes belong to the material that was named last.
+// The part of a card that has been read. Recipes belong to the material that was named last, until
+// its lines end, at the line `end`.
 type Draft {
   machine: Machine? = none,
   materials: Map<Text, Material> = Map(),
   latest: Text? = none,
+  end: Int? = none,
 }
 
 // The name on the last material line.
@@ -78,6 +81,20 @@ spec fn is_kept(materials: Map<Text, Material>, written: [Statement], at: Int) -
   }
 }
 
+// Whether a material's lines run from its name down to this line, with nothing to end them.
+spec fn is_under_material(line: Int, written: [Statement], lines: [Str]) -> Bool {
+  any named in written {
+    named.words is ["material", _] and named.line <= line and has_no_end(lines, named.line, line)
+  }
+}
+
+// Whether no line after the one numbered `above`, down to `last`, ends a material.
+spec fn has_no_end(lines: [Str], above: Int, last: Int) -> Bool {
+  every index, line in lines {
+    if above <= index < last { not ends_material(line) }
+  }
+}
+
 // Fails at the first fault, since a card with any fault can't be trusted.
 pub fn read(text: Str) -> Card {
   claim if succeeds { are_written(result.materials, statements.split(text)) }
@@ -89,18 +106,57 @@ pub fn read(text: Str) -> Card {
     }
   }
 
+  // No operation comes after the end of a material's lines.
+  claim if succeeds {
+    every statement in statements.split(text) {
+      statement.words is ["machine", _]
+        or is_under_material(
+          statement.line,
+          statements.split(text),
+          statements.with_line_feeds(text).lines(),
+        )
+    }
+  }
+
   var draft = Draft {}
   written = statements.split(text)
+  lines = statements.with_line_feeds(text).lines()
   for at, statement in written {
     invariant draft.latest == last_material(written[..at])
     invariant are_written(draft.materials, written)
     invariant every earlier in 0..at { is_kept(draft.materials, written, earlier) }
+    invariant every earlier in written[..at] {
+      earlier.words is ["machine", _] or is_under_material(earlier.line, written, lines)
+    }
 
+    invariant if draft.latest is not none and draft.end is none {
+      at > 0 and is_under_material(written[at - 1].line, written, lines)
+    }
+
+    above = if at == 0 { 0 } else { written[at - 1].line }
+    if draft.end is none { draft.end = first_end(lines, above, statement.line) }
     draft.add(statement.words) catch problem { fail problem.at(statement.line) }
   }
 
   machine = draft.machine else fail Refusal { line: none, message: "there's no machine line" }
   Card { machine, materials: draft.materials }
+}
+
+fn first_end(lines: [Str], above: Int, last: Int) -> Int? {
+  require 0 <= above <= last <= lines.size
+  claim (result is none) == has_no_end(lines, above, last)
+
+  for index in above..last {
+    if ends_material(lines[index]) { return index + 1 }
+  }
+
+  none
+}
+
+// Whether the line is blank, or is a material line, even one that's commented out.
+fn ends_material(line: Str) -> Bool {
+  (_, rest) = unicode.split_prefix_where(line, c => c == '#' or c.is_space())
+  line.is_blank() or unicode.words(rest).first() == "material"
 }
 
 fn Draft.add(edit self, words: [Text]) {
@@ -114,6 +170,7 @@ fn Draft.add(edit self, words: [Text]) {
       if @materials.has(name) { fail Problem { message: "{name} is listed more than once" } }
       @materials[name] = Material {}
       @latest = name
+      @end = none
     }
     ["material", ..] => fail Problem { message: "expected material NAME" }
     [operation, limits] => @add_recipe(operation, limits, "")
@@ -127,6 +184,12 @@ fn Draft.add(edit self, words: [Text]) {
 fn Draft.add_recipe(edit self, operation_name: Str, limits: Str, defaults: Str) {
   operation = settings.read_operation(operation_name)
   name = @latest else fail Problem { message: "a material line has to come first" }
+  if @end is some(end) {
+    fail Problem {
+      message: "{operation.name} is under no material, since the lines of {name} end at line {end}",
+    }
+  }
+
   edit material = @materials.get(name) else panic("the latest material is listed")
   if material.recipes.has(operation) {
     fail Problem { message: "{name} already has a line for {operation.name}" }

@@ -38,7 +38,7 @@ pub fn split(text: Str) -> List<Statement> {
 // An editor or a terminal may show any of these as a line's end, so a comment mustn't run past one.
 const line_endings: List<Text> = ["\r\n", "\r", "\u{b}", "\u{c}", "\u{85}", "\u{2028}", "\u{2029}"]
 
-fn with_line_feeds(text: Str) -> Text {
+pub fn with_line_feeds(text: Str) -> Text {
   var plain = Text(text)
   for ending in line_endings { plain = plain.replace(ending, "\n") }
   plain
