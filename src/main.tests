@@ -250,3 +250,27 @@ test "an operation that has lost its material line makes the card faulty" with s
     }
   })
 }
+
+// The report on these outlines, which begin at line 2, for a machine with these further options.
+fn report_on(limits: Str, outlines: [Str]) -> CommandResult {
+  card = cards.read(shop.replace("spacing=0.1", "spacing=0.1,{limits}"))
+  verdict = judge(card, "material plywood-3mm\n{outlines.join("\n")}")
+  CommandResult { exit_code: verdict.exit_code, stdout: verdict.report }
+}
+
+test "a mark that's repeated is refused, whatever its name and settings" {
+  expect report_on("", [
+    "rect a 10,10 50,30 op=score,passes=2",
+    "rect b 10,10 50,30 op=score,passes=2",
+    "polygon c 50,30 50,10 10,10 10,30 op=score",
+    "rect d 10,10 50,30 op=engrave",
+    "rect e 10,10 50,31 op=score",
+    "circle f 80,20 5 op=engrave",
+    "circle g 80.0,20 5 op=engrave,power=40",
+  ])
+    == refused([
+      "line 3: the score b repeats the score a on line 2",
+      "line 4: the score c repeats the score a on line 2",
+      "line 8: the engrave g repeats the engrave f on line 7",
+    ])
+}
