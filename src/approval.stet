@@ -66,6 +66,17 @@ pub fn approve(card: Card, job: Job) -> Approved {
     }
   }
 
+  // No mark is made twice.
+  claim if succeeds {
+    every i, a in result.outlines {
+      every j, b in result.outlines {
+        if j < i and a.operation != :cut and a.operation == b.operation {
+          not a.shape.is_same_as(b.shape)
+        }
+      }
+    }
+  }
+
   var refusals = job.refusals + clashes(job.requests)
   if job.requests.is_empty() and job.refusals.is_empty() {
     refusals.push(Refusal { line: none, message: "the job has no outlines" })

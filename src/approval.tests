@@ -1,3 +1,6 @@
+import random
+import ./sketches { Sketch }
+
 const shop: Str = embed "../examples/shop.card"
 const tag: Str = embed "../examples/tag.job"
 
@@ -56,4 +59,23 @@ test "circles of different sizes are refused from where they touch inside to whe
   expect complaints([first, "circle b 20,{each(25, 32, 35)} 5 op=cut"])
     == ["line 3: the cut b crosses or touches the cut a on line 2"]
   expect complaints([first, "circle b 20,{each("24.999", "35.001")} 5 op=cut"]) == []
+}
+
+test "just the marks that the model finds repeated are refused, naming the earliest" (seed: u64) {
+  var rng = random.new(seed), drawn = List<(Sketch, Text)>(), expected = List<Text>()
+  var lines = List<Text>()
+  originals = List.filled_by(3, _ => Sketch.draw(edit rng))
+  for line in 1..=16 {
+    sketch = originals[rng.below(3)].varied(edit rng)
+    operation = ["score", "engrave"][rng.below(2)]
+    if drawn.find_where(other => other.1 == operation and other.0.is_same_as(sketch)) is some(at) {
+      earlier = "the {operation} n{at + 1} on line {at + 1}"
+      expected.push("line {line}: the {operation} n{line} repeats {earlier}")
+    }
+
+    drawn.push((sketch, operation))
+    lines.push(sketch.line("n{line}", "op={operation},power={10 + line}"))
+  }
+
+  expect complaints([lines.join("\n"), "material plywood-3mm"]) == expected
 }

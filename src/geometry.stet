@@ -58,6 +58,8 @@ pub fn Bounds.overlaps(self, other: Bounds) -> Bool {
 
 pub fn Segment.bounds(self) -> Bounds { Bounds.around(@from, @to) }
 
+pub fn Segment.reversed(self) -> Segment { Segment { from: @to, to: @from } }
+
 pub spec fn Segment.passes_through(self, point: Point) -> Bool {
   cross(@from, @to, point) == 0
     and min(@from.x, @to.x) <= point.x <= max(@from.x, @to.x)

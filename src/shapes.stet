@@ -57,6 +57,17 @@ pub spec fn Shape.is_rectangle(self, a: Point, b: Point) -> Bool {
   @joins([a, Point { ..a, x: b.x }, b, Point { ..a, y: b.y }])
 }
 
+// Whether they're the same circle, or go round the same corners, from any of them and either way.
+pub spec fn Shape.is_same_as(self, other: Shape) -> Bool {
+  match (@form, other.form) {
+    (:polygon(edges), :polygon(others)) => any first in 0..edges.size {
+      others == edges[first..] + edges[..first]
+        or others == (edges[first..] + edges[..first]).map(edge => edge.reversed()).reversed()
+    }
+    else => @form == other.form
+  }
+}
+
 pub fn Shape.circle(circle: Circle) -> Shape {
   claim result.is_circle(circle)
 

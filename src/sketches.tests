@@ -128,3 +128,33 @@ pub fn Sketch.burns(self, piece: Sketch, is_filled: Bool) -> Bool {
     or @spots().any(spot => piece.encloses(spot))
     or (is_filled and piece.spots().any(spot => @encloses(spot)))
 }
+
+// Each way to list the corners, from any of them and in either direction.
+fn Sketch.listings(self) -> List<List<Spot>> {
+  [@spots(), @spots().reversed()].flat_map(
+    corners => List.filled_by(corners.size, first => corners[first..] + corners[..first])
+  )
+}
+
+pub fn Sketch.is_same_as(self, other: Sketch) -> Bool {
+  if self is :circle(_, _) or other is :circle(_, _) { return self == other }
+  @listings().has(other.spots())
+}
+
+// The same shape written another way, or a shape that only just differs from it.
+pub fn Sketch.varied(self, edit rng: Rng) -> Sketch {
+  if self is :circle(center, radius) {
+    return :circle(center.nudged(rng.below(2), edit rng), radius + F64(rng.below(2)))
+  }
+
+  listings = @listings()
+  var corners = copy listings[rng.below(listings.size)]
+  match rng.below(6) {
+    0 => corners[0] = corners[0].nudged(1, edit rng)
+    1 => corners.swap(0, 1)
+    2 => if self is :rect(_, _) { return :rect(corners[0], corners[2]) }
+    else => {}
+  }
+
+  if is_simple(corners) { :polygon(corners) } else { self }
+}
