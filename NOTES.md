@@ -12,9 +12,6 @@
   could give a least gap, and a job with a narrower one would be refused.
 - **How large is the bed?** It isn't checked, so an outline 14 m wide, or one left of home, is
   approved. The card could give the bed's size.
-- **Is the same mark twice a mistake?** Each line is held to the card by itself, so a score that's
-  pasted twice runs twice, and may burn its line with more passes than the card allows. Such a repeat
-  could be refused, as a repeated cut is.
 
 ## What must always hold
 1. Everything that I put on a piece is finished before that piece is cut free.
@@ -23,6 +20,7 @@
 4. An option that I misspell or repeat stops the job. It never leaves a default in force.
 5. Each of my outlines runs once, with exactly the passes, power and speed that I asked for.
 6. A job with any refusal gets no run order, not even for its good outlines.
+7. No approved job has the same mark twice.
 
 ## Other rules
 - A mark that crosses or touches a cut runs before it, and so does an engraving that covers its piece.
@@ -44,4 +42,5 @@
 - A word that begins with "#" starts a comment. A comma may end a list of options.
 - A comment ends a material's lines only if its first word is just `material`, so `# Material` and
   `# material:` don't. Tabs and no-break spaces count as spaces there. A machine line ends nothing.
-- A polygon may repeat its first corner at its end.
+- A polygon may repeat its first corner at its end. A corner that's repeated at once doesn't make a
+  mark a different shape, but an extra corner along a side does.

@@ -52,6 +52,12 @@ Each outline has a shape, a name, its lengths in mm, and then its options, with 
 Two cuts may not cross or touch, and a polygon may not cross or touch itself. A polygon's name can't
 have a comma in it, so that a corner is never taken for the name.
 
+Two scores, or two engravings, may not have the same shape, whatever their names and settings. That's
+the same circle, or the same corners in the same order, from any corner and in either direction. A
+rectangle counts as its four corners. Marks may overlap, and one shape may have different operations.
+
+    line 3: the score b repeats the score a on line 2
+
 ## Writing a card
 
     machine travel=200,spacing=0.1
@@ -78,8 +84,10 @@ faulty. Other comments end nothing, so a single operation can be commented out.
   those written under that material, and no such line is passed over or overruled. No operation
   comes after a line that was found to end its material.
 - *Approval.* A job is approved exactly when it has outlines, no line was faulty, its material is
-  listed, no two cuts were found to meet, and the card allows every outline's operation and settings.
-  Each outline keeps the settings that it asked for, and a default fills only what was left out.
+  listed, no two cuts were found to meet, no mark was found repeated, and the card allows every
+  outline's operation and settings. Each outline keeps the settings that it asked for, and a default
+  fills only what was left out.
+- *Repeats.* No approved job has two scores, or two engravings, of the same shape.
 - *Geometry.* Two cuts that pass through the same point are never approved, if that point is on whole
   micrometers. The bounding boxes that speed up the search never change which outlines are found to
   meet, or to lie on a piece.
@@ -101,7 +109,7 @@ would stop with 101 and print no order.
   as whole run orders.
 - That a good line of a job or a card is accepted, and that a refusal names the right line. Generated
   cards and jobs are compared with a model, from their text to the printed rows.
-- Which lines of a card end a material.
+- Which lines of a card end a material, and that marks which differ aren't taken for repeats.
 - That a missing name or a lost space never changes an outline's shape. The proofs take a line's
   second word as its name.
 - That a safe order is always found, and that it's short. It isn't always the shortest.

@@ -4,7 +4,7 @@ import ./geometry { Point }
 import ./jobs { Job, Request }
 import ./problems { Problem, Refusal }
 import ./settings { Operation, Settings }
-import ./shapes { Shape, parts_meet }
+import ./shapes { Form, Shape, parts_meet }
 
 pub data Outline { line: Int, name: Text, shape: Shape, operation: Operation, settings: Settings }
 pub data Approved { material: Text, outlines: List<Outline> }
@@ -39,12 +39,23 @@ spec fn keeps_cuts_apart(requests: [Request]) -> Bool {
   }
 }
 
+spec fn repeats_no_mark(requests: [Request]) -> Bool {
+  every i in 0..requests.size {
+    every j in 0..i {
+      if requests[i].operation != :cut and requests[i].operation == requests[j].operation {
+        requests[i].shape.normal_form() != requests[j].shape.normal_form()
+      }
+    }
+  }
+}
+
 // Fails with all of the job's refusals, in the order of its lines.
 pub fn approve(card: Card, job: Job) -> Approved {
   claim succeeds
     == (job.refusals.is_empty()
       and not job.requests.is_empty()
       and keeps_cuts_apart(job.requests)
+      and repeats_no_mark(job.requests)
       and job.material is some(named)
       and card.materials.get(named.name) is some(material)
       and every request in job.requests { is_allowed(request, material) })
@@ -77,7 +88,7 @@ pub fn approve(card: Card, job: Job) -> Approved {
     }
   }
 
-  var refusals = job.refusals + clashes(job.requests)
+  var refusals = job.refusals + clashes(job.requests) + repeats(job.requests)
   if job.requests.is_empty() and job.refusals.is_empty() {
     refusals.push(Refusal { line: none, message: "the job has no outlines" })
   }
@@ -151,6 +162,36 @@ fn clashes(requests: [Request]) -> List<Refusal> {
       refusals.push(Refusal {
         line: request.line,
         message: "the cut {request.name} crosses or touches the cut {other.name} on line {other.line}",
+      })
+    }
+  }
+
+  refusals
+}
+
+// A mark that's made twice can burn its line with more passes than the card allows.
+fn repeats(requests: [Request]) -> List<Refusal> {
+  claim result.is_empty() == repeats_no_mark(requests)
+
+  var refusals = List<Refusal>(), earliest = Map<(Operation, Form), Size>()
+  for i, request in requests {
+    invariant refusals.is_empty() == repeats_no_mark(requests[..i])
+    invariant every j in 0..i {
+      requests[j].operation == :cut
+        or earliest.has((requests[j].operation, requests[j].shape.normal_form()))
+    }
+
+    invariant every key, j in earliest {
+      j < i and key.0 == requests[j].operation and key.1 == requests[j].shape.normal_form()
+    }
+
+    if request.operation == :cut { continue }
+    first = earliest.get_or_insert((request.operation, request.shape.normal_form()), i)
+    if first != i {
+      (kind, other) = (request.operation.name, requests[first])
+      refusals.push(Refusal {
+        line: request.line,
+        message: "the {kind} {request.name} repeats the {kind} {other.name} on line {other.line}",
       })
     }
   }

@@ -79,3 +79,18 @@ test "just the marks that the model finds repeated are refused, naming the earli
 
   expect complaints([lines.join("\n"), "material plywood-3mm"]) == expected
 }
+
+test "a repeated corner doesn't make a mark different, but an extra one does" {
+  first = "material plywood-3mm\nrect a 0,0 10,10 op=score"
+  expect complaints([first, "polygon b 10,0 10,0 0,0 0,10 10,10 10,0 op=score"])
+    == ["line 3: the score b repeats the score a on line 2"]
+  expect complaints([first, "polygon b 0,0 5,0 10,0 10,10 0,10 op=score"]) == []
+}
+
+test "the same corners in another order are another mark" {
+  expect complaints([
+    "material plywood-3mm",
+    "polygon a 0,0 10,0 5,3 5,10 op=engrave",
+    "polygon b 0,0 5,3 10,0 5,10 op=engrave",
+  ]) == []
+}

@@ -12,6 +12,9 @@ pub type Radius = Int where 0 < it <= max_coordinate
 pub data Point { x: Coordinate, y: Coordinate }
 pub data Segment { from: Point, to: Point }
 
+Point is Ordered
+Segment is Ordered
+
 pub data Circle { center: Point, radius: Radius }
   where center.x.abs() <= max_coordinate and center.y.abs() <= max_coordinate
 
@@ -59,6 +62,10 @@ pub fn Bounds.overlaps(self, other: Bounds) -> Bool {
 pub fn Segment.bounds(self) -> Bounds { Bounds.around(@from, @to) }
 
 pub fn Segment.reversed(self) -> Segment { Segment { from: @to, to: @from } }
+
+pub fn Segment.undirected(self) -> Segment {
+  if @from < @to { self } else { @reversed() }
+}
 
 pub spec fn Segment.passes_through(self, point: Point) -> Bool {
   cross(@from, @to, point) == 0

@@ -86,15 +86,12 @@ test "the laser never burns a piece that has come loose" (drawn: [Patch; 10]) {
   var patches = List<Patch>(), lines = List<Text>(), cut = Set<(Int, Int)>()
   for patch in drawn {
     line = "rect r {patch.x},{patch.y} {patch.x + patch.width + 1},{patch.y + patch.height + 1} op={patch.operation.name}"
-    if patch.operation == :cut {
-      if cut.has_any(patch.burned()) {
-        expect outlines_of(lines + [line]) fails approval.Refused { .. }
-        continue
-      }
-
-      cut.add_all(patch.burned())
+    if patches.has(patch) or (patch.operation == :cut and cut.has_any(patch.burned())) {
+      expect outlines_of(lines + [line]) fails approval.Refused { .. }
+      continue
     }
 
+    if patch.operation == :cut { cut.add_all(patch.burned()) }
     patches.push(patch)
     lines.push(line)
   }
@@ -116,7 +113,7 @@ test "work precedes a cut just when the model says that it burns the piece" (see
   var rng = random.new(seed)
   mm = scales[rng.below(3)]
   drawn = List.filled_by(12, _ => Sketch.draw(edit rng))
-  marks = outlines_of(drawn.map(sketch => sketch.line("mark", "op=score", mm)))
+  marks = drawn.flat_map(sketch => outlines_of([sketch.line("mark", "op=score", mm)]))
   for i, work in drawn {
     for j, piece in drawn {
       expect marks[i].shape.meets(marks[j].shape) == work.meets(piece)
@@ -137,7 +134,12 @@ test "no loose piece is burned in a job of circles, rectangles and polygons" (se
     sketch = Sketch.draw(edit rng)
     operation = [Operation.cut, :cut, :score, :engrave][rng.below(4)]
     line = sketch.line("part", "op={operation.name}", mm)
-    if operation == :cut and drawn.any(other => other.1 == :cut and other.0.meets(sketch)) {
+    alike = drawn.filter(other => other.1 == operation).map(other => other.0)
+    if alike.any(other => if operation == :cut {
+      other.meets(sketch)
+    } else {
+      other.is_same_as(sketch)
+    }) {
       expect outlines_of(lines + [line]) fails approval.Refused { .. }
       continue
     }

@@ -6,7 +6,7 @@ import ./geometry { Bounds, Circle, Point, Segment, cross, dot }
 import ./problems { Problem }
 import ./stretches { Stretch }
 
-type Form = circle(Circle) | polygon(List<Segment>)
+pub type Form = circle(Circle) | polygon(List<Segment>)
 
 // The laser begins and ends each pass at `start`, which is on the line.
 // `parts` has a polygon's edges again, in stretches. A circle has none.
@@ -207,6 +207,14 @@ fn Shape.meets_stretch(self, stretch: Stretch) -> Bool {
   match @form {
     :circle(circle) => stretch.edges.any(edge => circle.meets_segment(edge))
     :polygon(_) => @parts.any(part => stretch.meets(part))
+  }
+}
+
+// The same for each way of writing one shape, so that repeats can be looked up in a Map.
+pub fn Shape.normal_form(self) -> Form {
+  match @form {
+    :circle(_) => @form
+    :polygon(edges) => :polygon(edges.map(edge => edge.undirected()).sorted())
   }
 }
 

@@ -1,4 +1,4 @@
-// Why a shape surrounds no point outside its bounds.
+// Why a shape surrounds no point outside its bounds, and has one normal form.
 part of shapes
 
 // A closed line crosses any level an even number of times.
@@ -32,4 +32,40 @@ proof fn outer_point_is_outside(edges: [Segment], bounds: Bounds, point: Point) 
   } else {
     prove every edge in edges { not passes_right_of(edge, point) }
   }
+}
+
+pub proof fn normal_forms_agree(a: Shape, b: Shape) {
+  require a.is_same_as(b)
+
+  about a.is_same_as(b)
+  claim a.normal_form() == b.normal_form()
+
+  if (a.form, b.form) is (:polygon(edges), :polygon(others)) {
+    prove every first in 0..edges.size {
+      if others == edges[first..] + edges[..first]
+          or others == (edges[first..] + edges[..first]).map(edge => edge.reversed()).reversed() {
+        is_permutation(undirected(edges), undirected(others))
+      }
+    } by {
+      sides_are_kept(edges, first)
+    }
+  }
+}
+
+spec fn undirected(edges: [Segment]) -> List<Segment> { edges.map(edge => edge.undirected()) }
+
+proof fn sides_are_kept(edges: [Segment], first: Int) {
+  require 0 <= first < edges.size
+
+  spec turned = edges[first..] + edges[..first]
+  spec flipped = turned.map(edge => edge.reversed())
+  claim is_permutation(undirected(edges), undirected(turned))
+  claim is_permutation(undirected(edges), undirected(flipped.reversed()))
+
+  prove edges == edges[..first] + edges[first..]
+  prove is_permutation(edges, turned)
+  permutation_map(edges, turned, edge => edge.undirected())
+  prove undirected(flipped) == undirected(turned)
+  prove is_permutation(flipped, flipped.reversed())
+  permutation_map(flipped, flipped.reversed(), edge => edge.undirected())
 }
