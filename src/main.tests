@@ -274,3 +274,17 @@ test "a mark that's repeated is refused, whatever its name and settings" {
       "line 8: the engrave g repeats the engrave f on line 7",
     ])
 }
+
+test "an outline that goes beyond the bed is refused" {
+  expect report_on("bed=600x400", [
+    "rect a -50,10 14000,30 op=cut",
+    "circle b 590,100 10.001 op=score",
+    "circle c 590,200 10 op=cut",
+    "polygon d 10,390 30,390 20,400.001 op=engrave",
+  ])
+    == refused([
+      "line 2: a goes beyond the bed of 600 x 400 mm",
+      "line 3: b goes beyond the bed of 600 x 400 mm",
+      "line 5: d goes beyond the bed of 600 x 400 mm",
+    ])
+}
