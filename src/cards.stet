@@ -1,5 +1,6 @@
 // The shop's material card: its machine, and what may be done to each material.
 import unicode
+import ./geometry { Length, max_coordinate }
 import ./options { is_well_formed, value_in }
 import ./problems { Problem, Refusal }
 import ./settings { Choices, Operation, Quantity, Recipe, Settings, Speed, spells }
@@ -7,8 +8,11 @@ import ./statements { Statement }
 
 pub type Spacing = Quantity where it > 0
 
+// The bed reaches from 0,0 to width,height.
+pub data Bed { width: Length, height: Length }
+
 // `travel` is the head's speed between outlines, and `spacing` the mm between an engraving's lines.
-pub data Machine { travel: Speed, spacing: Spacing }
+pub data Machine { travel: Speed, spacing: Spacing, bed: Bed? = none }
 pub data Material { recipes: Map<Operation, Recipe> = Map() }
 pub data Card { machine: Machine, materials: Map<Text, Material> }
 
@@ -19,6 +23,24 @@ type Draft {
   materials: Map<Text, Material> = Map(),
   latest: Text? = none,
   end: Int? = none,
+}
+
+// Whether the machine has just the limits that the list of options gives.
+spec fn Machine.has_limits_of(self, list: [u8]) -> Bool {
+  if value_in(list, "bed") is some(size) {
+    @bed is some(bed)
+      and size.cut('x') is (width, some(height))
+      and spells(width, Quantity.units(bed.width))
+      and spells(height, Quantity.units(bed.height))
+  } else {
+    @bed is none
+  }
+}
+
+spec fn Machine.is_written_in(self, written: [Statement]) -> Bool {
+  any statement in written {
+    statement.words is ["machine", list] and @has_limits_of(list)
+  }
 }
 
 // The name on the last material line.
@@ -98,6 +120,7 @@ spec fn has_no_end(lines: [Str], above: Int, last: Int) -> Bool {
 // Fails at the first fault, since a card with any fault can't be trusted.
 pub fn read(text: Str) -> Card {
   claim if succeeds { are_written(result.materials, statements.split(text)) }
+  claim if succeeds { result.machine.is_written_in(statements.split(text)) }
 
   // No line is passed over, or overruled by a later one.
   claim if succeeds {
@@ -123,6 +146,7 @@ pub fn read(text: Str) -> Card {
   lines = statements.with_line_feeds(text).lines()
   for at, statement in written {
     invariant draft.latest == last_material(written[..at])
+    invariant if draft.machine is some(machine) { machine.is_written_in(written) }
     invariant are_written(draft.materials, written)
     invariant every earlier in 0..at { is_kept(draft.materials, written, earlier) }
     invariant every earlier in written[..at] {
@@ -199,15 +223,39 @@ fn Draft.add_recipe(edit self, operation_name: Str, limits: Str, defaults: Str) 
 }
 
 fn read_machine(list: Str) -> Machine {
-  values = options.read(list, ["travel", "spacing"])
-  (some(travel), some(gap)) = (values.get("travel"), values.get("spacing"))
+  claim if succeeds { result.has_limits_of(list) }
+
+  values = options.read(list, ["travel", "spacing", "bed"])
+  (some(travel), some(spacing)) = (values.get("travel"), values.get("spacing"))
     else fail Problem { message: "the machine needs both travel and spacing" }
 
-  if Quantity.read(gap) is some(number) and Spacing.of(number) is some(spacing) {
-    return Machine { travel: settings.read_speed(travel), spacing }
-  }
+  var machine = Machine { spacing: read_spacing(spacing), travel: settings.read_speed(travel) }
+  if values.get("bed") is some(size) { machine.bed = read_bed(size) }
+  machine
+}
 
-  fail Problem { message: "spacing \"{gap}\" isn't a number above 0, with up to 3 decimals" }
+fn read_spacing(text: Str) -> Spacing {
+  if Quantity.read(text) is some(number) and Spacing.of(number) is some(spacing) { return spacing }
+  fail Problem { message: "spacing \"{text}\" isn't a number above 0, with up to 3 decimals" }
+}
+
+fn read_bed(size: Str) -> Bed {
+  (width, some(height)) = size.cut('x')
+    else fail Problem { message: "expected bed=WIDTHxHEIGHT, but found \"{size}\"" }
+
+  Bed {
+    width: read_length("the bed's width", width),
+    height: read_length("the bed's height", height),
+  }
+}
+
+// Reads millimeters, and returns micrometers.
+fn read_length(name: Str, text: Str) -> Length {
+  if Quantity.read(text) is some(mm) and Length.of(mm.units) is some(length) { return length }
+  limit = max_coordinate / 1000
+  fail Problem {
+    message: "{name} \"{text}\" isn't a length from 0.001 to {limit} mm, with up to 3 decimals",
+  }
 }
 
 fn read_recipe(limits: Str, defaults: Str) -> Recipe {

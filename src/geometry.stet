@@ -8,6 +8,7 @@ pub const max_coordinate = 100_000_000
 // A circle's edge can be twice as far out as a number in a job.
 pub type Coordinate = Int where -2 * max_coordinate <= it <= 2 * max_coordinate
 pub type Radius = Int where 0 < it <= max_coordinate
+pub type Length = Int where 0 < it <= max_coordinate
 
 pub data Point { x: Coordinate, y: Coordinate }
 pub data Segment { from: Point, to: Point }
