@@ -77,6 +77,17 @@ pub fn approve(card: Card, job: Job) -> Approved {
     }
   }
 
+  // No outline leaves the bed.
+  claim if succeeds and card.machine.bed is some(bed) {
+    every outline in result.outlines {
+      every point: Point {
+        if outline.shape.passes_through(point) {
+          0 <= point.x <= bed.width and 0 <= point.y <= bed.height
+        }
+      }
+    }
+  }
+
   // No mark is made twice.
   claim if succeeds {
     every i, a in result.outlines {

@@ -1,11 +1,13 @@
 import random
-import ./sketches { Sketch }
+import ./sketches { Sketch, Spot }
 
 const shop: Str = embed "../examples/shop.card"
 const tag: Str = embed "../examples/tag.job"
 
-fn complaints(lines: [Str]) -> List<Text> {
-  _ = approve(cards.read(shop), jobs.read(lines.join("\n"))) catch Refused(stopped) {
+// `limits` has further options for the card's machine line.
+fn complaints(lines: [Str], limits: Str = "") -> List<Text> {
+  card = cards.read(shop.replace("spacing=0.1", "spacing=0.1,{limits}"))
+  _ = approve(card, jobs.read(lines.join("\n"))) catch Refused(stopped) {
     return stopped.refusals.map(refusal => refusal.describe())
   }
 
@@ -93,4 +95,24 @@ test "the same corners in another order are another mark" {
     "polygon a 0,0 10,0 5,3 5,10 op=engrave",
     "polygon b 0,0 5,3 10,0 5,10 op=engrave",
   ]) == []
+}
+
+// The grid's step in mm, from the smallest that a job can have to nearly the largest.
+const scales = [0.001, 1.0, 2500.0]
+
+test "an outline is refused just when the model finds any of it off the bed" (seed: u64) {
+  var rng = random.new(seed)
+  mm = scales[rng.below(3)]
+  (width, height) = (F64(8 + rng.below(12)), F64(8 + rng.below(12)))
+  size = [width, height].map(side => (side * mm).to_fixed(3).without_trailing_zeros()).join(" x ")
+  for operation in Operation.all {
+    sketch = Sketch.draw(edit rng).moved(Spot { x: 7.0, y: 7.0 })
+    lines = ["material plywood-3mm", sketch.line("a", "op={operation.name}", mm)]
+    found = complaints(lines, "bed={size.replace(" ", "")}")
+    if sketch.fits(width, height) {
+      expect found == []
+    } else {
+      expect found == ["line 2: a goes beyond the bed of {size} mm"]
+    }
+  }
 }

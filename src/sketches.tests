@@ -158,3 +158,19 @@ pub fn Sketch.varied(self, edit rng: Rng) -> Sketch {
 
   if is_simple(corners) { :polygon(corners) } else { self }
 }
+
+pub fn Sketch.moved(self, by: Spot) -> Sketch {
+  match self {
+    :circle(center, radius) => :circle(center.plus(by), radius)
+    :rect(a, b) => :rect(a.plus(by), b.plus(by))
+    :polygon(corners) => :polygon(corners.map(corner => corner.plus(by)))
+  }
+}
+
+fn Spot.plus(self, other: Spot) -> Spot { Spot { x: @x + other.x, y: @y + other.y } }
+
+pub fn Sketch.fits(self, width: F64, height: F64) -> Bool {
+  @spots().all(
+    spot => -rounding < spot.x < width + rounding and -rounding < spot.y < height + rounding
+  )
+}
