@@ -10,8 +10,6 @@
 - **How wide is the beam?** Here it has no width, so any gap between cuts is enough. A real beam
   would burn through a gap of 0.001 mm, and could free a scrap that a later step then marks. The card
   could give a least gap, and a job with a narrower one would be refused.
-- **How large is the bed?** It isn't checked, so an outline 14 m wide, or one left of home, is
-  approved. The card could give the bed's size.
 
 ## What must always hold
 1. Everything that I put on a piece is finished before that piece is cut free.
@@ -21,6 +19,7 @@
 5. Each of my outlines runs once, with exactly the passes, power and speed that I asked for.
 6. A job with any refusal gets no run order, not even for its good outlines.
 7. No approved job has the same mark twice.
+8. No approved outline leaves the card's bed.
 
 ## Other rules
 - A mark that crosses or touches a cut runs before it, and so does an engraving that covers its piece.

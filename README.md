@@ -69,6 +69,11 @@ rectangle counts as its four corners. Marks may overlap, and one shape may have 
 engraving's lines in mm. A material allows only the operations under it. Limits include both ends.
 Any default may be left out, and a job then has to give that setting.
 
+The machine line may also give the bed's width and height in mm, as in `bed=600x400`. Every outline
+then has to lie wholly within 0,0 to 600,400, edges included.
+
+    line 2: a goes beyond the bed of 600 x 400 mm
+
 A material's lines end at a blank line, or at a comment line whose first word is `material`, such as
 `# material acrylic`. An operation after that, and before the next material line, makes the card
 faulty. Other comments end nothing, so a single operation can be commented out.
@@ -87,6 +92,7 @@ faulty. Other comments end nothing, so a single operation can be commented out.
   listed, no two cuts were found to meet, no mark was found repeated, and the card allows every
   outline's operation and settings. Each outline keeps the settings that it asked for, and a default
   fills only what was left out.
+- *The bed.* No approved outline leaves the bed that's written on the card's machine line.
 - *Repeats.* No approved job has two scores, or two engravings, of the same shape.
 - *Geometry.* Two cuts that pass through the same point are never approved, if that point is on whole
   micrometers. The bounding boxes that speed up the search never change which outlines are found to

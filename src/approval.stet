@@ -1,9 +1,9 @@
 // Decides whether a job may run.
-import ./cards { Card, Material }
+import ./cards { Bed, Card, Material }
 import ./geometry { Point }
 import ./jobs { Job, Request }
 import ./problems { Problem, Refusal }
-import ./settings { Operation, Settings }
+import ./settings { Operation, Settings, show_length }
 import ./shapes { Form, Shape, parts_meet }
 
 pub data Outline { line: Int, name: Text, shape: Shape, operation: Operation, settings: Settings }
@@ -27,6 +27,11 @@ spec fn fulfills(outline: Outline, request: Request, material: Material) -> Bool
 
 spec fn is_allowed(request: Request, material: Material) -> Bool {
   material.recipes.get(request.operation) is some(recipe) and recipe.accepts(request.choices)
+}
+
+spec fn stays_on_bed(requests: [Request], limit: Bed?) -> Bool {
+  bed = limit else return true
+  every request in requests { bed.holds(request.shape.bounds) }
 }
 
 spec fn keeps_cuts_apart(requests: [Request]) -> Bool {
@@ -54,6 +59,7 @@ pub fn approve(card: Card, job: Job) -> Approved {
   claim succeeds
     == (job.refusals.is_empty()
       and not job.requests.is_empty()
+      and stays_on_bed(job.requests, card.machine.bed)
       and keeps_cuts_apart(job.requests)
       and repeats_no_mark(job.requests)
       and job.material is some(named)
@@ -99,7 +105,10 @@ pub fn approve(card: Card, job: Job) -> Approved {
     }
   }
 
-  var refusals = job.refusals + clashes(job.requests) + repeats(job.requests)
+  // One line's refusals stay in the order that they're added.
+  var refusals = job.refusals + overhangs(job.requests, card.machine.bed)
+  refusals.append(clashes(job.requests))
+  refusals.append(repeats(job.requests))
   if job.requests.is_empty() and job.refusals.is_empty() {
     refusals.push(Refusal { line: none, message: "the job has no outlines" })
   }
@@ -157,6 +166,17 @@ fn settle(request: Request, material: Material) -> Outline {
     else fail Problem { message: "the card doesn't allow op={operation.name} on this material" }
 
   Outline { line, name, shape, operation, settings: recipe.settle(choices) }
+}
+
+fn overhangs(requests: [Request], limit: Bed?) -> List<Refusal> {
+  claim result.is_empty() == stays_on_bed(requests, limit)
+
+  bed = limit else return []
+  size = "{show_length(bed.width)} x {show_length(bed.height)} mm"
+  requests.filter(request => not bed.holds(request.shape.bounds)).map(request => Refusal {
+    line: request.line,
+    message: "{request.name} goes beyond the bed of {size}",
+  })
 }
 
 // Cuts that meet can free a piece that neither one surrounds, or run over each other's piece.

@@ -1,6 +1,6 @@
 // The shop's material card: its machine, and what may be done to each material.
 import unicode
-import ./geometry { Length, max_coordinate }
+import ./geometry { Bounds, Length, max_coordinate }
 import ./options { is_well_formed, value_in }
 import ./problems { Problem, Refusal }
 import ./settings { Choices, Operation, Quantity, Recipe, Settings, Speed, spells }
@@ -10,6 +10,10 @@ pub type Spacing = Quantity where it > 0
 
 // The bed reaches from 0,0 to width,height.
 pub data Bed { width: Length, height: Length }
+
+pub fn Bed.holds(self, area: Bounds) -> Bool {
+  area.low.x >= 0 and area.low.y >= 0 and area.high.x <= @width and area.high.y <= @height
+}
 
 // `travel` is the head's speed between outlines, and `spacing` the mm between an engraving's lines.
 pub data Machine { travel: Speed, spacing: Spacing, bed: Bed? = none }

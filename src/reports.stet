@@ -6,7 +6,7 @@ import ./cards { Machine }
 import ./estimates { Estimate }
 import ./plans { Plan }
 import ./problems { Refusal }
-import ./settings { Quantity, show, spells }
+import ./settings { show, show_length, spells }
 
 table Column | heading: Str | align: Align {
   step       | "Step"       | :right
@@ -72,7 +72,7 @@ fn cell(column: Column, step: Int, outline: Outline, machine: Machine) -> Text {
     :power => show(outline.settings.power)
     :speed => show(outline.settings.speed)
     :passes => "{outline.settings.passes}"
-    :start => "{show(Quantity.units(start.x))},{show(Quantity.units(start.y))}"
+    :start => "{show_length(start.x)},{show_length(start.y)}"
     :seconds => estimates.work_seconds(outline, machine).to_fixed(1)
   }
 }

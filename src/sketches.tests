@@ -170,7 +170,6 @@ pub fn Sketch.moved(self, by: Spot) -> Sketch {
 fn Spot.plus(self, other: Spot) -> Spot { Spot { x: @x + other.x, y: @y + other.y } }
 
 pub fn Sketch.fits(self, width: F64, height: F64) -> Bool {
-  @spots().all(
-    spot => -rounding < spot.x < width + rounding and -rounding < spot.y < height + rounding
-  )
+  @spots()
+    .all(spot => -rounding < spot.x < width + rounding and -rounding < spot.y < height + rounding)
 }
