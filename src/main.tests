@@ -288,3 +288,19 @@ test "an outline that goes beyond the bed is refused" {
       "line 5: d goes beyond the bed of 600 x 400 mm",
     ])
 }
+
+test "cuts that are nearer than the gap are refused, side by side or one inside the other" {
+  expect report_on("gap=0.2", [
+    "rect a 0,0 30,10 op=cut",
+    "rect b 0,10.001 10,20 op=cut",
+    "rect c 30.12,10.16 40,20 op=cut",
+    "circle d 20,5 4.801 op=cut",
+    "circle e 60,10 5 op=cut",
+    "circle f 60,10 4.9 op=cut",
+  ])
+    == refused([
+      "line 3: the cut b is less than 0.2 mm from the cut a on line 2",
+      "line 5: the cut d is less than 0.2 mm from the cut a on line 2",
+      "line 7: the cut f is less than 0.2 mm from the cut e on line 6",
+    ])
+}
