@@ -16,7 +16,8 @@ pub fn Bed.holds(self, area: Bounds) -> Bool {
 }
 
 // `travel` is the head's speed between outlines, and `spacing` the mm between an engraving's lines.
-pub data Machine { travel: Speed, spacing: Spacing, bed: Bed? = none }
+// `gap` is the least distance between two cuts.
+pub data Machine { travel: Speed, spacing: Spacing, bed: Bed? = none, gap: Length? = none }
 pub data Material { recipes: Map<Operation, Recipe> = Map() }
 pub data Card { machine: Machine, materials: Map<Text, Material> }
 
@@ -31,7 +32,7 @@ type Draft {
 
 // Whether the machine has just the limits that the list of options gives.
 spec fn Machine.has_limits_of(self, list: [u8]) -> Bool {
-  if value_in(list, "bed") is some(size) {
+  has_bed = if value_in(list, "bed") is some(size) {
     @bed is some(bed)
       and size.cut('x') is (width, some(height))
       and spells(width, Quantity.units(bed.width))
@@ -39,6 +40,14 @@ spec fn Machine.has_limits_of(self, list: [u8]) -> Bool {
   } else {
     @bed is none
   }
+
+  has_gap = if value_in(list, "gap") is some(length) {
+    @gap is some(gap) and spells(length, Quantity.units(gap))
+  } else {
+    @gap is none
+  }
+
+  has_bed and has_gap
 }
 
 spec fn Machine.is_written_in(self, written: [Statement]) -> Bool {
@@ -229,12 +238,13 @@ fn Draft.add_recipe(edit self, operation_name: Str, limits: Str, defaults: Str) 
 fn read_machine(list: Str) -> Machine {
   claim if succeeds { result.has_limits_of(list) }
 
-  values = options.read(list, ["travel", "spacing", "bed"])
+  values = options.read(list, ["travel", "spacing", "bed", "gap"])
   (some(travel), some(spacing)) = (values.get("travel"), values.get("spacing"))
     else fail Problem { message: "the machine needs both travel and spacing" }
 
   var machine = Machine { spacing: read_spacing(spacing), travel: settings.read_speed(travel) }
   if values.get("bed") is some(size) { machine.bed = read_bed(size) }
+  if values.get("gap") is some(length) { machine.gap = read_length("the gap", length) }
   machine
 }
 

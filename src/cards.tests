@@ -32,9 +32,10 @@ test "a card has one whole machine line" {
     == `line 1: spacing "0" isn't a number above 0, with up to 3 decimals`
 }
 
-test "a bed has two lengths above zero" {
+test "the bed's sides and the gap are lengths above zero" {
   machine = "machine travel=200,spacing=0.1"
   expect read("{machine},bed=6e2x0.001").machine.bed == Bed { width: 600_000, height: 1 }
+  expect read("{machine},gap=0.20").machine == Machine { travel: 200, spacing: 0.1, gap: 200 }
   expect complaint("{machine},bed=600") == `line 1: expected bed=WIDTHxHEIGHT, but found "600"`
   expect complaint("{machine},bed=1x1,bed=1x1") == "line 1: bed is given more than once"
 
@@ -42,6 +43,7 @@ test "a bed has two lengths above zero" {
   fault = "\"{side}\" isn't a length from 0.001 to 100000 mm, with up to 3 decimals"
   expect complaint("{machine},bed={side}x400") == "line 1: the bed's width {fault}"
   expect complaint("{machine},bed=600x{side}") == "line 1: the bed's height {fault}"
+  expect complaint("{machine},gap={side}") == "line 1: the gap {fault}"
 }
 
 test "nothing is listed twice, or under no material" {
