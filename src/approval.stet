@@ -83,6 +83,17 @@ pub fn approve(card: Card, job: Job) -> Approved {
     }
   }
 
+  // No two cuts come nearer than the gap.
+  claim if succeeds and card.machine.gap is some(gap) {
+    every i, a in result.outlines {
+      every j, b in result.outlines {
+        if j < i and a.operation == :cut and b.operation == :cut {
+          not a.shape.comes_near(b.shape, gap)
+        }
+      }
+    }
+  }
+
   // No outline leaves the bed.
   claim if succeeds and card.machine.bed is some(bed) {
     every outline in result.outlines {

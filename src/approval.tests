@@ -116,3 +116,31 @@ test "an outline is refused just when the model finds any of it off the bed" (se
     }
   }
 }
+
+test "a cut is refused just when the model finds that it meets or nears an earlier one" (
+  seed: u64,
+) {
+  var rng = random.new(seed), lines = List<Text>(), expected = List<Text>()
+  var cuts = List<(Sketch, Text)>()
+  mm = scales[rng.below(3)]
+  gap = F64(1 + rng.below(5))
+  shown = (gap * mm).to_fixed(3).without_trailing_zeros()
+  for line in 1..=8 {
+    sketch = Sketch.draw(edit rng).moved(Spot { x: 0.0, y: 0.0 }.nudged(8, edit rng))
+    if line == 4 {
+      lines.push(sketch.line("mark", "op=score", mm))
+      continue
+    }
+
+    if cuts.first_where(cut => cut.0.meets(sketch)) is some((_, other)) {
+      expected.push("line {line}: the cut n{line} crosses or touches {other}")
+    } else if cuts.first_where(cut => cut.0.is_near(sketch, gap)) is some((_, other)) {
+      expected.push("line {line}: the cut n{line} is less than {shown} mm from {other}")
+    }
+
+    cuts.push((sketch, "the cut n{line} on line {line}"))
+    lines.push(sketch.line("n{line}", "op=cut", mm))
+  }
+
+  expect complaints([lines.join("\n"), "material plywood-3mm"], "gap={shown}") == expected
+}

@@ -21,6 +21,20 @@ pub data Circle { center: Point, radius: Radius }
 
 pub data Bounds { low: Point, high: Point }
 
+// The point at x / scale, y / scale. Claims about distance need these, since two lines may come
+// nearest between whole micrometers.
+pub spec data FinePoint { x: Int, y: Int, scale: Int }
+
+// The place that's steps / scale of the way along a segment.
+spec data Progress { steps: Int }
+
+// Any two points can be written with the same scale, so no others need to be compared.
+pub spec fn FinePoint.is_near(self, other: FinePoint, gap: Int) -> Bool {
+  @scale > 0 and @scale == other.scale and is_shorter(@x - other.x, @y - other.y, gap * @scale)
+}
+
+spec fn is_shorter(x: Int, y: Int, limit: Int) -> Bool { limit > 0 and x * x + y * y < limit * limit }
+
 pub fn squared_distance(a: Point, b: Point) -> Int { dot(a, b, b) }
 
 pub fn distance(a: Point, b: Point) -> F64 { F64(squared_distance(a, b)).sqrt() }
@@ -74,6 +88,16 @@ pub spec fn Segment.passes_through(self, point: Point) -> Bool {
     and min(@from.y, @to.y) <= point.y <= max(@from.y, @to.y)
 }
 
+pub spec fn Segment.has(self, point: FinePoint) -> Bool {
+  any progress: Progress { @has_at(point, progress.steps) }
+}
+
+spec fn Segment.has_at(self, point: FinePoint, steps: Int) -> Bool {
+  0 <= steps <= point.scale
+    and point.x == @from.x * point.scale + (@to.x - @from.x) * steps
+    and point.y == @from.y * point.scale + (@to.y - @from.y) * steps
+}
+
 // Whether the two have a point in common.
 pub fn Segment.meets(self, other: Segment) -> Bool {
   @bounds().overlaps(other.bounds()) and @reaches_line_of(other) and other.reaches_line_of(self)
@@ -85,6 +109,11 @@ fn Segment.reaches_line_of(self, other: Segment) -> Bool {
 
 pub spec fn Circle.passes_through(self, point: Point) -> Bool {
   squared_distance(@center, point) == @radius * @radius
+}
+
+pub spec fn Circle.has(self, point: FinePoint) -> Bool {
+  (x, y) = (point.x - @center.x * point.scale, point.y - @center.y * point.scale)
+  x * x + y * y == (@radius * point.scale) * (@radius * point.scale)
 }
 
 pub fn Circle.bounds(self) -> Bounds {

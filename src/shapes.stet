@@ -2,7 +2,7 @@
 part proofs/shapes
 
 import math { pi, tau }
-import ./geometry { Bounds, Circle, Point, Segment, cross, dot }
+import ./geometry { Bounds, Circle, FinePoint, Point, Segment, cross, dot }
 import ./problems { Problem }
 import ./stretches { Stretch }
 
@@ -36,6 +36,18 @@ pub spec fn Shape.passes_through(self, point: Point) -> Bool {
     :circle(circle) => circle.passes_through(point)
     :polygon(edges) => any edge in edges { edge.passes_through(point) }
   }
+}
+
+pub spec fn Shape.has(self, point: FinePoint) -> Bool {
+  match @form {
+    :circle(circle) => circle.has(point)
+    :polygon(edges) => any edge in edges { edge.has(point) }
+  }
+}
+
+// Whether any point of one line is less than the gap from any point of the other.
+pub spec fn Shape.comes_near(self, other: Shape, gap: Int) -> Bool {
+  any p: FinePoint { any q: FinePoint { @has(p) and other.has(q) and p.is_near(q, gap) } }
 }
 
 pub spec fn Shape.is_circle(self, circle: Circle) -> Bool { @form == :circle(circle) }

@@ -111,6 +111,30 @@ pub fn Sketch.meets(self, other: Sketch) -> Bool {
   sides(@spots()).any(side => others.any(each => sides_meet(side, each)))
 }
 
+// The least distance between two lines that don't meet.
+fn Sketch.clearance(self, other: Sketch) -> F64 {
+  distances = match (self, other) {
+    (:circle(a, first), :circle(b, second)) =>
+      [max(a.distance(b) - first - second, (first - second).abs() - a.distance(b))].list()
+    (:circle(center, radius), _) => sides(other.spots()).map(side => max(
+      center.distance_to_side(side) - radius,
+      radius - max(center.distance(side.0), center.distance(side.1)),
+    ))
+    (_, :circle(_, _)) => return other.clearance(self)
+    else => @corner_distances(other) + other.corner_distances(self)
+  }
+
+  distances.min_by(distance => distance) else panic("every sketch has a line")
+}
+
+fn Sketch.corner_distances(self, other: Sketch) -> List<F64> {
+  @spots().flat_map(corner => sides(other.spots()).map(side => corner.distance_to_side(side)))
+}
+
+pub fn Sketch.is_near(self, other: Sketch, gap: F64) -> Bool {
+  @meets(other) or @clearance(other) < gap - rounding
+}
+
 // Whether the line winds around the spot.
 fn Sketch.encloses(self, spot: Spot) -> Bool {
   if self is :circle(center, radius) { return center.distance(spot) < radius }
