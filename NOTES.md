@@ -7,9 +7,6 @@
   outline of its own. So both are refused, and a member has to leave a gap.
 - **Where do defaults come from?** The spec mentions them and gives none. Here the card may give
   them, for each material and operation. The operation has no default, so nothing is cut by accident.
-- **How wide is the beam?** Here it has no width, so any gap between cuts is enough. A real beam
-  would burn through a gap of 0.001 mm, and could free a scrap that a later step then marks. The card
-  could give a least gap, and a job with a narrower one would be refused.
 
 ## What must always hold
 1. Everything that I put on a piece is finished before that piece is cut free.
@@ -20,6 +17,7 @@
 6. A job with any refusal gets no run order, not even for its good outlines.
 7. No approved job has the same mark twice.
 8. No approved outline leaves the card's bed.
+9. No two approved cuts come nearer than the card's gap.
 
 ## Other rules
 - A mark that crosses or touches a cut runs before it, and so does an engraving that covers its piece.

@@ -74,6 +74,12 @@ then has to lie wholly within 0,0 to 600,400, edges included.
 
     line 2: a goes beyond the bed of 600 x 400 mm
 
+It may give a least gap in mm too, as in `gap=0.2`. Two cuts may then come no nearer than that
+anywhere, whether they're side by side or one is inside the other. Exactly the gap is allowed, and
+marks need none. The bed's sides and the gap are above zero, and a card without them sets no limit.
+
+    line 3: the cut b is less than 0.2 mm from the cut a on line 2
+
 A material's lines end at a blank line, or at a comment line whose first word is `material`, such as
 `# material acrylic`. An operation after that, and before the next material line, makes the card
 faulty. Other comments end nothing, so a single operation can be commented out.

@@ -1,10 +1,10 @@
 // Decides whether a job may run.
 import ./cards { Bed, Card, Material }
-import ./geometry { Point }
+import ./geometry { Length, Point }
 import ./jobs { Job, Request }
 import ./problems { Problem, Refusal }
 import ./settings { Operation, Settings, show_length }
-import ./shapes { Form, Shape, parts_meet }
+import ./shapes { Form, Shape, parts_are_near, parts_meet }
 
 pub data Outline { line: Int, name: Text, shape: Shape, operation: Operation, settings: Settings }
 pub data Approved { material: Text, outlines: List<Outline> }
@@ -34,14 +34,16 @@ spec fn stays_on_bed(requests: [Request], limit: Bed?) -> Bool {
   every request in requests { bed.holds(request.shape.bounds) }
 }
 
-spec fn keeps_cuts_apart(requests: [Request]) -> Bool {
+spec fn keeps_cuts_apart(requests: [Request], gap: Length?) -> Bool {
   every i in 0..requests.size {
-    every j in 0..i {
-      if requests[i].operation == :cut and requests[j].operation == :cut {
-        not parts_meet(requests[i].shape, requests[j].shape)
-      }
-    }
+    every j in 0..i { are_apart(requests[i], requests[j], gap) }
   }
+}
+
+spec fn are_apart(a: Request, b: Request, gap: Length?) -> Bool {
+  if a.operation != :cut or b.operation != :cut { return true }
+  not parts_meet(a.shape, b.shape)
+    and not (gap is some(least) and parts_are_near(a.shape, b.shape, least))
 }
 
 spec fn repeats_no_mark(requests: [Request]) -> Bool {
@@ -60,7 +62,7 @@ pub fn approve(card: Card, job: Job) -> Approved {
     == (job.refusals.is_empty()
       and not job.requests.is_empty()
       and stays_on_bed(job.requests, card.machine.bed)
-      and keeps_cuts_apart(job.requests)
+      and keeps_cuts_apart(job.requests, card.machine.gap)
       and repeats_no_mark(job.requests)
       and job.material is some(named)
       and card.materials.get(named.name) is some(material)
@@ -118,7 +120,7 @@ pub fn approve(card: Card, job: Job) -> Approved {
 
   // One line's refusals stay in the order that they're added.
   var refusals = job.refusals + overhangs(job.requests, card.machine.bed)
-  refusals.append(clashes(job.requests))
+  refusals.append(clashes(job.requests, card.machine.gap))
   refusals.append(repeats(job.requests))
   if job.requests.is_empty() and job.refusals.is_empty() {
     refusals.push(Refusal { line: none, message: "the job has no outlines" })
@@ -195,20 +197,36 @@ fn clash(a: Request, b: Request) -> Bool {
   a.operation == :cut and b.operation == :cut and a.shape.meets(b.shape)
 }
 
-fn clashes(requests: [Request]) -> List<Refusal> {
-  claim result.is_empty() == keeps_cuts_apart(requests)
+// The beam also frees scraps between cuts that are nearer than the gap. Cuts that meet are too.
+fn crowds(a: Request, b: Request, gap: Length) -> Bool {
+  a.operation == :cut and b.operation == :cut and a.shape.is_near(b.shape, gap)
+}
+
+fn clashes(requests: [Request], gap: Length?) -> List<Refusal> {
+  claim result.is_empty() == keeps_cuts_apart(requests, gap)
 
   var refusals = List<Refusal>()
   for i, request in requests {
-    if requests[..i].first_where(earlier => clash(request, earlier)) is some(other) {
-      refusals.push(Refusal {
-        line: request.line,
-        message: "the cut {request.name} crosses or touches the cut {other.name} on line {other.line}",
-      })
-    }
+    if request.operation != :cut { continue }
+    if clash_with(requests[..i], request, gap) is some(refusal) { refusals.push(refusal) }
   }
 
   refusals
+}
+
+fn clash_with(earlier: [Request], request: Request, gap: Length?) -> Refusal? {
+  claim (result is none) == every other in earlier { are_apart(request, other, gap) }
+
+  least = gap else return crossing(earlier, request)
+
+  // Only a cut that's near can cross, so a good job needs just this one search.
+  at = try earlier.find_where(other => crowds(request, other, least))
+  crossing(earlier[at..], request)
+    else conflict(request, "is less than {show_length(least)} mm from", earlier[at])
+}
+
+fn crossing(earlier: [Request], request: Request) -> Refusal? {
+  conflict(request, "crosses or touches", try earlier.first_where(other => clash(request, other)))
 }
 
 // A mark that's made twice can burn its line with more passes than the card allows.
@@ -229,14 +247,17 @@ fn repeats(requests: [Request]) -> List<Refusal> {
 
     if request.operation == :cut { continue }
     first = earliest.get_or_insert((request.operation, request.shape.normal_form()), i)
-    if first != i {
-      (kind, other) = (request.operation.name, requests[first])
-      refusals.push(Refusal {
-        line: request.line,
-        message: "the {kind} {request.name} repeats the {kind} {other.name} on line {other.line}",
-      })
-    }
+    if first != i { refusals.push(conflict(request, "repeats", requests[first])) }
   }
 
   refusals
+}
+
+// Refuses the later of two outlines that have the same operation.
+fn conflict(later: Request, fault: Str, earlier: Request) -> Refusal {
+  kind = later.operation.name
+  Refusal {
+    line: later.line,
+    message: "the {kind} {later.name} {fault} the {kind} {earlier.name} on line {earlier.line}",
+  }
 }

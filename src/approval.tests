@@ -144,3 +144,42 @@ test "a cut is refused just when the model finds that it meets or nears an earli
 
   expect complaints([lines.join("\n"), "material plywood-3mm"], "gap={shown}") == expected
 }
+
+test "the bed, the gap and repeats are checked even if the material is missing or unlisted" {
+  outlines = [
+    "circle a 5,5 1 op=cut",
+    "circle b 5,5 1.1 op=cut",
+    "circle c 5,5 6 op=score",
+    "circle d 5,5 6 op=score",
+  ]
+
+  faults: List<Text> = [
+    "line 2: the cut b is less than 0.2 mm from the cut a on line 1",
+    "line 3: c goes beyond the bed of 20 x 20 mm",
+    "line 4: d goes beyond the bed of 20 x 20 mm",
+    "line 4: the score d repeats the score c on line 3",
+  ]
+
+  limits = "bed=20x20,gap=0.2"
+  expect complaints(outlines, limits) == ["the job has no material line"] + faults
+  expect complaints([outlines.join("\n"), "material pvc"], limits)
+    == faults + ["line 5: pvc isn't on the card (it lists plywood-3mm, slate)"]
+}
+
+test "one micrometer decides the gap, even on a slant and at the largest size" {
+  (first, second, gap) = each(
+    ("polygon a 0,0 40,30 40,0", "polygon b 17,19 0,30 0,20", 5000),
+    ("polygon a 0,0 40,30 40,0", "circle b 14,23 5", 5000),
+    ("circle a 0,0 10", "circle b 3,4 2", 3000),
+    ("circle a 0,0 10", "rect b -3,-4 3,4", 5000),
+    ("circle a -1e5,-1e5 1e5", "circle b 1e5,-1e5 50000.001", 49_999_999),
+    ("rect a -1e5,-1e5 1e5,1e5", "circle b 0,0 0.001", 99_999_999),
+    ("polygon a -1e5,-75e3 1e5,75e3 1e5,-1e5", "polygon b -3e4,4e4 -1e5,1e5 -3e4,1e5", 50_000_000),
+  )
+
+  lines = ["material plywood-3mm", "{first} op=cut", "{second} op=cut"]
+  wider = show_length(gap + 1)
+  expect complaints(lines, "gap={show_length(gap)}") == []
+  expect complaints(lines, "gap={wider}")
+    == ["line 3: the cut b is less than {wider} mm from the cut a on line 2"]
+}

@@ -1,6 +1,6 @@
 // Points, segments and circles. Lengths are whole micrometers, so every yes-or-no answer is exact,
 // even for lines that only just touch.
-part proofs/geometry
+part proofs/geometry, proofs/gaps
 
 // 100 m is more than any laser's bed, and keeps the products below within an Int or an i128.
 pub const max_coordinate = 100_000_000
@@ -33,7 +33,9 @@ pub spec fn FinePoint.is_near(self, other: FinePoint, gap: Int) -> Bool {
   @scale > 0 and @scale == other.scale and is_shorter(@x - other.x, @y - other.y, gap * @scale)
 }
 
-spec fn is_shorter(x: Int, y: Int, limit: Int) -> Bool { limit > 0 and x * x + y * y < limit * limit }
+spec fn is_shorter(x: Int, y: Int, limit: Int) -> Bool {
+  limit > 0 and x * x + y * y < limit * limit
+}
 
 pub fn squared_distance(a: Point, b: Point) -> Int { dot(a, b, b) }
 
@@ -74,6 +76,14 @@ pub fn Bounds.overlaps(self, other: Bounds) -> Bool {
     and other.low.y <= @high.y
 }
 
+// Whether the two are less than the gap apart along both axes.
+pub fn Bounds.is_near(self, other: Bounds, gap: Length) -> Bool {
+  @low.x - other.high.x < gap
+    and other.low.x - @high.x < gap
+    and @low.y - other.high.y < gap
+    and other.low.y - @high.y < gap
+}
+
 pub fn Segment.bounds(self) -> Bounds { Bounds.around(@from, @to) }
 
 pub fn Segment.reversed(self) -> Segment { Segment { from: @to, to: @from } }
@@ -105,6 +115,34 @@ pub fn Segment.meets(self, other: Segment) -> Bool {
 
 fn Segment.reaches_line_of(self, other: Segment) -> Bool {
   cross(other.from, other.to, @from).sign() * cross(other.from, other.to, @to).sign() <= 0
+}
+
+// Whether they come nearer than the gap. Segments that don't meet are nearest at an end of one.
+pub fn Segment.is_near(self, other: Segment, gap: Length) -> Bool {
+  @bounds().is_near(other.bounds(), gap)
+    and @nears_line_of(other, gap)
+    and other.nears_line_of(self, gap)
+    and (@meets(other)
+      or @comes_within(other.from, gap)
+      or @comes_within(other.to, gap)
+      or other.comes_within(@from, gap)
+      or other.comes_within(@to, gap))
+}
+
+// A quick test for slanted segments, whose bounds overlap even when they're far apart. It's only
+// false if both ends are more than the gap to one side of the other's line.
+fn Segment.nears_line_of(self, other: Segment, gap: Length) -> Bool {
+  margin = gap * ((other.to.x - other.from.x).abs() + (other.to.y - other.from.y).abs())
+  (first, second) = (cross(other.from, other.to, @from), cross(other.from, other.to, @to))
+  min(first, second) <= margin and max(first, second) >= -margin
+}
+
+// Whether any of the segment is less than `reach` from the point.
+fn Segment.comes_within(self, point: Point, reach: Coordinate) -> Bool {
+  if dot(@from, @to, point) <= 0 { return squared_distance(@from, point) < reach * reach }
+  if dot(@to, @from, point) <= 0 { return squared_distance(@to, point) < reach * reach }
+  area = i128(cross(@from, @to, point))
+  area * area < i128(reach * reach) * squared_distance(@from, @to)
 }
 
 pub spec fn Circle.passes_through(self, point: Point) -> Bool {
@@ -155,4 +193,21 @@ pub fn Circle.meets(self, other: Circle) -> Bool {
   (@radius - other.radius).pow(2)
     <= squared_distance(@center, other.center)
     <= (@radius + other.radius).pow(2)
+}
+
+// Whether the segment enters the ring that's less than the gap from the circle's line.
+pub fn Circle.is_near_segment(self, segment: Segment, gap: Length) -> Bool {
+  inner = @radius - gap
+  farthest = max(squared_distance(@center, segment.from), squared_distance(@center, segment.to))
+  @bounds().is_near(segment.bounds(), gap)
+    and (inner < 0 or farthest > inner * inner)
+    and segment.comes_within(@center, @radius + gap)
+}
+
+pub fn Circle.is_near(self, other: Circle, gap: Length) -> Bool {
+  (least, most) = ((@radius - other.radius).abs() - gap, @radius + other.radius + gap)
+  apart = squared_distance(@center, other.center)
+  @bounds().is_near(other.bounds(), gap)
+    and (least < 0 or apart > least * least)
+    and apart < most * most
 }

@@ -304,3 +304,55 @@ test "cuts that are nearer than the gap are refused, side by side or one inside 
       "line 7: the cut f is less than 0.2 mm from the cut e on line 6",
     ])
 }
+
+test "one line's refusals are the bed, then a clash or a repeat, and then its settings" {
+  expect report_on("bed=100x50.5,gap=0.2", [
+    "rect a 0,0 30,10 op=cut",
+    "rect b 40,0 60,10 op=cut",
+    "rect c 30.1,-1 40,10 op=cut,power=99",
+  ])
+    == refused([
+      "line 4: c goes beyond the bed of 100 x 50.5 mm",
+      "line 4: the cut c crosses or touches the cut b on line 3",
+      "line 4: power=99 is beyond the card's limits of 40..90",
+    ])
+
+  expect report_on("bed=9x9", ["circle a 0,0 1 op=score", "circle b 0,0 1 op=score,passes=3"])
+    == refused([
+      "line 2: a goes beyond the bed of 9 x 9 mm",
+      "line 3: b goes beyond the bed of 9 x 9 mm",
+      "line 3: the score b repeats the score a on line 2",
+      "line 3: passes=3 is beyond the card's limits of 1..2",
+    ])
+}
+
+test "a job may fill the bed and leave just the gap, on a card with an operation commented out" {
+  card = cards.read(
+    [
+      "machine travel=200,spacing=0.1,bed=60x60,gap=0.2",
+      "material ply",
+      "  cut power=40..90,speed=5..30,passes=1..3 defaults power=70,speed=12,passes=1",
+      "  # engrave power=10..50,speed=100..400,passes=1",
+      "  score power=5..30,speed=50..200,passes=1..2 defaults power=15,speed=100,passes=1",
+    ].join("\n")
+  )
+
+  job = [
+    "material ply",
+    "rect tile 0,0 60,60 op=cut",
+    "circle hole 30,30 29.8 op=cut",
+    "circle rim 30,30 29.8 op=score",
+  ]
+
+  expect judge(card, job.join("\n")).report.lines() == [
+    "Material: ply",
+    "",
+    "Step  Outline  Line  Operation  Power  Speed  Passes  Start    Seconds",
+    "   1  rim         4  score         15    100       1  59.8,30      1.9",
+    "   2  hole        3  cut           70     12       1  59.8,30     15.6",
+    "   3  tile        2  cut           70     12       1  0,0         20.0",
+    "",
+    "Travel: 133.8 mm in 0.7 s",
+    "Estimated time: 38 s",
+  ]
+}

@@ -2,7 +2,7 @@
 part proofs/shapes
 
 import math { pi, tau }
-import ./geometry { Bounds, Circle, FinePoint, Point, Segment, cross, dot }
+import ./geometry { Bounds, Circle, FinePoint, Length, Point, Segment, cross, dot }
 import ./problems { Problem }
 import ./stretches { Stretch }
 
@@ -47,7 +47,9 @@ pub spec fn Shape.has(self, point: FinePoint) -> Bool {
 
 // Whether any point of one line is less than the gap from any point of the other.
 pub spec fn Shape.comes_near(self, other: Shape, gap: Int) -> Bool {
-  any p: FinePoint { any q: FinePoint { @has(p) and other.has(q) and p.is_near(q, gap) } }
+  any p: FinePoint {
+    any q: FinePoint { @has(p) and other.has(q) and p.is_near(q, gap) }
+  }
 }
 
 pub spec fn Shape.is_circle(self, circle: Circle) -> Bool { @form == :circle(circle) }
@@ -219,6 +221,38 @@ fn Shape.meets_stretch(self, stretch: Stretch) -> Bool {
   match @form {
     :circle(circle) => stretch.edges.any(edge => circle.meets_segment(edge))
     :polygon(_) => @parts.any(part => stretch.meets(part))
+  }
+}
+
+// Whether any part of one line is near any part of the other.
+pub spec fn parts_are_near(a: Shape, b: Shape, gap: Length) -> Bool {
+  match (a.form, b.form) {
+    (:circle(first), :circle(second)) => first.is_near(second, gap)
+    (:circle(circle), :polygon(edges)) => any edge in edges { circle.is_near_segment(edge, gap) }
+    (:polygon(edges), :circle(circle)) => any edge in edges { circle.is_near_segment(edge, gap) }
+    (:polygon(edges), :polygon(others)) => any edge in edges {
+      any other in others { other.is_near(edge, gap) }
+    }
+  }
+}
+
+// Whether the two lines come nearer than the gap anywhere.
+pub fn Shape.is_near(self, other: Shape, gap: Length) -> Bool {
+  claim result == parts_are_near(self, other, gap)
+
+  if not @bounds.is_near(other.bounds, gap) { return false }
+  match (@form, other.form) {
+    (:circle(a), :circle(b)) => a.is_near(b, gap)
+    (:polygon(_), _) => @parts.any(part => other.is_near_stretch(part, gap))
+    (_, :polygon(_)) => other.parts.any(part => @is_near_stretch(part, gap))
+  }
+}
+
+fn Shape.is_near_stretch(self, stretch: Stretch, gap: Length) -> Bool {
+  if not @bounds.is_near(stretch.bounds, gap) { return false }
+  match @form {
+    :circle(circle) => stretch.edges.any(edge => circle.is_near_segment(edge, gap))
+    :polygon(_) => @parts.any(part => stretch.is_near(part, gap))
   }
 }
 

@@ -116,10 +116,12 @@ fn Sketch.clearance(self, other: Sketch) -> F64 {
   distances = match (self, other) {
     (:circle(a, first), :circle(b, second)) =>
       [max(a.distance(b) - first - second, (first - second).abs() - a.distance(b))].list()
-    (:circle(center, radius), _) => sides(other.spots()).map(side => max(
-      center.distance_to_side(side) - radius,
-      radius - max(center.distance(side.0), center.distance(side.1)),
-    ))
+    (:circle(center, radius), _) => sides(other.spots()).map(
+      side => max(
+        center.distance_to_side(side) - radius,
+        radius - max(center.distance(side.0), center.distance(side.1)),
+      )
+    )
     (_, :circle(_, _)) => return other.clearance(self)
     else => @corner_distances(other) + other.corner_distances(self)
   }

@@ -1,5 +1,5 @@
 // A polygon's edges in groups, so that a search can pass over a whole group by its bounds.
-import ./geometry { Bounds, Segment }
+import ./geometry { Bounds, Length, Segment }
 
 pub type Stretch { pub readonly edges: List<Segment>, pub readonly bounds: Bounds }
   claim every edge in @edges { @bounds.holds(edge.from) and @bounds.holds(edge.to) }
@@ -52,4 +52,18 @@ pub fn Stretch.count_meeting(self, segment: Segment) -> Int {
 
   if not @bounds.overlaps(segment.bounds()) { return 0 }
   @edges.count(edge => edge.meets(segment))
+}
+
+pub fn Stretch.is_near(self, other: Stretch, gap: Length) -> Bool {
+  claim result == any edge in @edges {
+    any each in other.edges { each.is_near(edge, gap) }
+  }
+
+  @bounds.is_near(other.bounds, gap) and @edges.any(edge => other.is_near_segment(edge, gap))
+}
+
+fn Stretch.is_near_segment(self, segment: Segment, gap: Length) -> Bool {
+  claim result == any edge in @edges { edge.is_near(segment, gap) }
+
+  @bounds.is_near(segment.bounds(), gap) and @edges.any(edge => edge.is_near(segment, gap))
 }

@@ -1,4 +1,4 @@
-// Why a shape surrounds no point outside its bounds, and has one normal form.
+// Why a shape surrounds no point outside its bounds and has one normal form, and when two are near.
 part of shapes
 
 // A closed line crosses any level an even number of times.
@@ -68,4 +68,29 @@ proof fn sides_are_kept(edges: [Segment], first: Int) {
   prove undirected(flipped) == undirected(turned)
   prove is_permutation(flipped, flipped.reversed())
   permutation_map(flipped, flipped.reversed(), edge => edge.undirected())
+}
+
+pub proof fn met_shapes_are_near(a: Shape, b: Shape, gap: Length) {
+  require parts_meet(a, b)
+
+  about parts_meet(a, b), parts_are_near(a, b, gap)
+  claim parts_are_near(a, b, gap)
+
+  match (a.form, b.form) {
+    (:circle(first), :circle(second)) => geometry.met_circles_are_near(first, second, gap)
+    (:circle(circle), :polygon(edges)) | (:polygon(edges), :circle(circle)) => {
+      if edges.first_where(each => circle.meets_segment(each)) is some(edge) {
+        geometry.met_segment_is_near(circle, edge, gap)
+      }
+    }
+    (:polygon(edges), :polygon(others)) => {
+      prove every edge in edges {
+        every other in others {
+          if other.meets(edge) { other.is_near(edge, gap) }
+        }
+      } by {
+        geometry.met_segments_are_near(other, edge, gap)
+      }
+    }
+  }
 }
