@@ -1,6 +1,6 @@
 // Points, segments and circles. Lengths are whole micrometers, so every yes-or-no answer is exact,
 // even for lines that only just touch.
-part proofs/geometry, proofs/gaps
+part proofs/geometry, proofs/gaps, proofs/slides
 
 // 100 m is more than any laser's bed, and keeps the products below within an Int or an i128.
 pub const max_coordinate = 100_000_000

@@ -94,3 +94,38 @@ pub proof fn met_shapes_are_near(a: Shape, b: Shape, gap: Length) {
     }
   }
 }
+
+// Lines that come nearer than the gap anywhere are always found to be near.
+pub proof fn near_shapes_are_found(a: Shape, b: Shape, gap: Length) {
+  require a.comes_near(b, gap)
+
+  about a.comes_near(b, gap)
+  claim parts_are_near(a, b, gap)
+
+  prove every p: FinePoint {
+    every q: FinePoint {
+      if a.has(p) and b.has(q) and p.is_near(q, gap) { parts_are_near(a, b, gap) }
+    }
+  } by {
+    shapes_are_near_at(a, b, p, q, gap)
+  }
+}
+
+proof fn shapes_are_near_at(a: Shape, b: Shape, p: FinePoint, q: FinePoint, gap: Length) {
+  require a.has(p), b.has(q), p.is_near(q, gap)
+  claim parts_are_near(a, b, gap)
+
+  if a.form is :polygon(edges) and edges.first_where(each => each.has(p)) is some(edge) {
+    if b.form is :circle(circle) { geometry.circle_is_near_segment_at(circle, edge, q, p, gap) }
+    if b.form is :polygon(others) and others.first_where(each => each.has(q)) is some(other) {
+      geometry.segments_are_near_at(other, edge, q, p, gap)
+    }
+  }
+
+  if a.form is :circle(circle) {
+    if b.form is :circle(other) { geometry.circles_are_near_at(circle, other, p, q, gap) }
+    if b.form is :polygon(edges) and edges.first_where(each => each.has(q)) is some(edge) {
+      geometry.circle_is_near_segment_at(circle, edge, p, q, gap)
+    }
+  }
+}
