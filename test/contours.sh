@@ -21,10 +21,12 @@ contours() {
   }'
 }
 
+shop=$(dirname "$0")/../examples/shop.card
+
 # Checks that the job is approved in time, that each level runs once, and none after a cut around it.
 expect_safe() {
   contours "$@" > job
-  timeout 60 "$PROGRAM" "$(dirname "$0")/../examples/shop.card" job > out ||
+  timeout 60 "$PROGRAM" "$shop" job > out ||
     { echo "contours $*: exit code $?, where 124 means that it took over a minute"; exit 1; }
 
   awk -v count="$1" '
@@ -39,5 +41,10 @@ expect_safe() {
 }
 
 expect_safe 200 2000 cut  # A relief map, which is stacked from rings.
+
+# It's checked in time with a bed and a gap too, and runs the same.
+sed '/^machine/s/$/,bed=800x800,gap=0.2/' "$shop" > card
+timeout 60 "$PROGRAM" card job | cmp - out
+
 expect_safe 200 4000 "cut score engrave"  # Marks are compared with cuts in the same way.
 expect_safe 1 1000000 cut  # A traced picture, whose edges are compared with its own.

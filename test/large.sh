@@ -16,7 +16,8 @@ awk 'BEGIN {
   }
 }' > job
 
-"$PROGRAM" "$(dirname "$0")/../examples/shop.card" job > out
+shop=$(dirname "$0")/../examples/shop.card
+"$PROGRAM" "$shop" job > out
 
 awk '
   function fail(why) { print why ": " $0; failed = 1; exit 1 }
@@ -38,3 +39,19 @@ awk '
     if (travel <= 0 || travel > 110000) fail(travel " mm of travel")
   }
 ' out
+
+# The parts are just 2 mm apart, so that gap changes nothing.
+sed '/^machine/s/$/,gap=2/' "$shop" > card
+"$PROGRAM" card job | cmp - out
+
+# One fault of each kind is found among them all.
+sed '/^machine/s/$/,bed=1005x1005,gap=2/' "$shop" > card
+echo "circle stray 9,4 2.001 op=cut
+rect again 12,6 6,12 op=engrave" >> job
+"$PROGRAM" card job > out || [ $? = 1 ]
+diff - out <<END
+Refused. Nothing in this job may run.
+  line 2: sheet goes beyond the bed of 1005 x 1005 mm
+  line 10003: the cut stray is less than 2 mm from the cut part-0 on line 3
+  line 10004: the engrave again repeats the engrave logo-0 on line 6
+END
