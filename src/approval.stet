@@ -197,7 +197,7 @@ fn clash(a: Request, b: Request) -> Bool {
   a.operation == :cut and b.operation == :cut and a.shape.meets(b.shape)
 }
 
-// The beam also frees scraps between cuts that are nearer than the gap. Cuts that meet are too.
+// The beam also frees scraps between cuts that are nearer than the gap.
 fn crowds(a: Request, b: Request, gap: Length) -> Bool {
   a.operation == :cut and b.operation == :cut and a.shape.is_near(b.shape, gap)
 }

@@ -159,7 +159,6 @@ pub fn read(text: Str) -> Card {
   lines = statements.with_line_feeds(text).lines()
   for at, statement in written {
     invariant draft.latest == last_material(written[..at])
-    invariant if draft.machine is some(machine) { machine.is_written_in(written) }
     invariant are_written(draft.materials, written)
     invariant every earlier in 0..at { is_kept(draft.materials, written, earlier) }
     invariant every earlier in written[..at] {

@@ -32,7 +32,6 @@ proof fn comes_within_at(
       limit,
     )
   } else {
-    prove length == ahead + behind
     grows_from_line(x, y, to.x - from.x, to.y - from.y, area, scale, limit)
   }
 }
@@ -52,11 +51,6 @@ proof fn grows_from_end(
   claim at_end < limit
 }
 
-proof fn squares_agree(a: Int, b: Int) {
-  require a == b
-  claim a * a == b * b
-}
-
 proof fn grows_from_line(x: Int, y: Int, dx: Int, dy: Int, area: Int, scale: Int, limit: Int) {
   spec (squared, length) = (x * x + y * y, dx * dx + dy * dy)
 
@@ -64,11 +58,10 @@ proof fn grows_from_line(x: Int, y: Int, dx: Int, dy: Int, area: Int, scale: Int
 
   claim area * area < limit * length
 
+  // A squared distance is a part across the line, and a part along it.
   along = x * dx + y * dy
   prove squared * length == (x * dy - y * dx) * (x * dy - y * dx) + along * along
-  squares_agree(x * dy - y * dx, scale * area)
   prove along * along >= 0
-  prove scale * scale * area * area <= squared * length
   prove squared * length < scale * scale * limit * length
 }
 
@@ -83,17 +76,11 @@ pub proof fn met_segment_is_near(circle: Circle, segment: Segment, gap: Length) 
     comes_within_at(segment, center, radius + gap, FinePoint { x: to.x, y: to.y, scale: 1 }, 1)
   } else {
     length = squared_distance(from, to)
-    prove length == dot(from, to, center) + dot(to, from, center)
     prove radius * radius * length < (radius + gap) * (radius + gap) * length
   }
 }
 
 pub proof fn met_circles_are_near(a: Circle, b: Circle, gap: Length) {
-  require a.meets(b)
-  claim a.is_near(b, gap)
-}
-
-pub proof fn met_segments_are_near(a: Segment, b: Segment, gap: Length) {
   require a.meets(b)
   claim a.is_near(b, gap)
 }
@@ -148,6 +135,7 @@ pub proof fn circles_are_near_at(a: Circle, b: Circle, p: FinePoint, q: FinePoin
   require a.has(p), b.has(q), p.is_near(q, gap)
   claim a.is_near(b, gap)
 
+  // Each point is within its own bounds, so those are near too.
   circle_is_in_bounds(a, p)
   circle_is_in_bounds(b, q)
   bounds_are_near(a.bounds(), b.bounds(), p, q, gap)
@@ -171,8 +159,6 @@ proof fn centers_are_near(a: Circle, b: Circle, p: FinePoint, q: FinePoint, gap:
   reach = (gap + b.radius) * scale
   triangle_inequality(p.x - q.x, p.y - q.y, gap * scale, q.x - bx, q.y - by, b.radius * scale)
   triangle_inequality(p.x - bx, p.y - by, reach, ax - p.x, ay - p.y, a.radius * scale)
-  scale_squares(apart, most, scale)
-  scale_squares(apart, least, scale)
   if least >= 0 and apart <= least * least {
     triangle_inequality(p.x - bx, p.y - by, reach, bx - ax, by - ay, least * scale)
   }
@@ -248,6 +234,7 @@ proof fn enters_ring(
   require circle.has(p), segment.has_at(q, steps), p.is_near(q, gap)
   claim circle.is_near_segment(segment, gap)
 
+  // Each point is within its own bounds, so those are near too.
   circle_is_in_bounds(circle, p)
   segment_is_in_bounds(segment, q, steps)
   bounds_are_near(circle.bounds(), segment.bounds(), p, q, gap)

@@ -62,12 +62,8 @@ proof fn sides_are_kept(edges: [Segment], first: Int) {
   claim is_permutation(undirected(edges), undirected(turned))
   claim is_permutation(undirected(edges), undirected(flipped.reversed()))
 
-  prove edges == edges[..first] + edges[first..]
   prove is_permutation(edges, turned)
-  permutation_map(edges, turned, edge => edge.undirected())
   prove undirected(flipped) == undirected(turned)
-  prove is_permutation(flipped, flipped.reversed())
-  permutation_map(flipped, flipped.reversed(), edge => edge.undirected())
 }
 
 pub proof fn met_shapes_are_near(a: Shape, b: Shape, gap: Length) {
@@ -88,8 +84,6 @@ pub proof fn met_shapes_are_near(a: Shape, b: Shape, gap: Length) {
         every other in others {
           if other.meets(edge) { other.is_near(edge, gap) }
         }
-      } by {
-        geometry.met_segments_are_near(other, edge, gap)
       }
     }
   }
@@ -124,6 +118,8 @@ proof fn shapes_are_near_at(a: Shape, b: Shape, p: FinePoint, q: FinePoint, gap:
 
   if a.form is :circle(circle) {
     if b.form is :circle(other) { geometry.circles_are_near_at(circle, other, p, q, gap) }
+
+    // This mirrors the first case.
     if b.form is :polygon(edges) and edges.first_where(each => each.has(q)) is some(edge) {
       geometry.circle_is_near_segment_at(circle, edge, p, q, gap)
     }

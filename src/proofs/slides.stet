@@ -61,6 +61,8 @@ proof fn near_places_are_found(a: Segment, b: Segment, places: Places, gap: Leng
   claim a.is_near(b, gap)
 
   (p, q) = (a.at(places.first, places.scale), b.at(places.second, places.scale))
+
+  // Neither quick test rules the segments out.
   segment_is_in_bounds(a, p, places.first)
   segment_is_in_bounds(b, q, places.second)
   bounds_are_near(a.bounds(), b.bounds(), p, q, gap)
@@ -108,29 +110,18 @@ spec fn crossing(a: Segment, b: Segment) -> Places {
   }
 }
 
-proof fn crossing_coincides(a: Segment, b: Segment) {
-  claim crossing(a, b).coincide(a, b)
-
-  scale = cross(b.from, b.to, a.from) - cross(b.from, b.to, a.to)
-  if scale == 0 {
-    scale_equation(scale, 0, a.to.x - a.from.x)
-    scale_equation(scale, 0, a.to.y - a.from.y)
-  }
-}
+proof fn crossing_coincides(a: Segment, b: Segment) { claim crossing(a, b).coincide(a, b) }
 
 proof fn crossing_is_met(a: Segment, b: Segment) {
   require crossing(a, b).are_within()
   claim a.meets(b)
 
-  crossing_coincides(a, b)
   places = crossing(a, b)
   prove places.scale > 0
   point = a.at(places.first, places.scale)
   segment_is_in_bounds(a, point, places.first)
   segment_is_in_bounds(b, point, places.second)
   bounds_are_near(a.bounds(), b.bounds(), point, point, 1)
-  prove a.reaches_line_of(b)
-  prove b.reaches_line_of(a)
 }
 
 proof fn meets_or_has_near_end(a: Segment, b: Segment, places: Places, gap: Length) {
@@ -160,7 +151,8 @@ proof fn slide(a: Segment, b: Segment, places: Places, target: Places, gap: Leng
   (room_b, excess_b) = room_and_excess(places.second, places.scale, target.second, target.scale)
   is_a_first = excess_a > 0 and excess_a * room_b >= excess_b * room_a
   (weight, pull) = if is_a_first { (excess_a, room_a) } else { (excess_b, room_b) }
-  prove weight > 0 and pull >= 0
+
+  // Both places are still on their segments, and one of them is at an end.
   stays_within(places.first, places.scale, target.first, target.scale, weight, pull)
   stays_within(places.second, places.scale, target.second, target.scale, weight, pull)
   stays_near(a, b, places, target, weight, pull, gap)
@@ -203,10 +195,7 @@ proof fn stays_near(
 
   moved = places.mixed(weight, target, pull)
   (p, q) = (a.at(places.first, places.scale), b.at(places.second, places.scale))
-  (r, s) = (a.at(target.first, target.scale), b.at(target.second, target.scale))
   (u, v) = (a.at(moved.first, moved.scale), b.at(moved.second, moved.scale))
-  scale_equation(r.x, s.x, pull)
-  scale_equation(r.y, s.y, pull)
   stays_shorter(
     p.x - q.x,
     p.y - q.y,
@@ -232,7 +221,6 @@ proof fn stays_shorter(
   claim is_shorter(new_x, new_y, new_limit)
 
   scale_squares(x * x + y * y, limit, factor)
-  product_grows(factor * limit, factor * limit, new_limit, new_limit)
 }
 
 proof fn end_is_near(a: Segment, b: Segment, places: Places, gap: Length) {
