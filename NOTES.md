@@ -1,12 +1,7 @@
 # Notes
 
 ## Open questions
-- **May two cuts touch?** The spec only speaks of outlines that lie inside others. Two cuts that
-  cross have no safe order, since each runs over the other's piece. Cuts that only touch, such as
-  tiles that share an edge, burn that edge twice, and a ring of them frees its middle with no
-  outline of its own. So both are refused, and a member has to leave a gap.
-- **Where do defaults come from?** The spec mentions them and gives none. Here the card may give
-  them, for each material and operation. The operation has no default, so nothing is cut by accident.
+None.
 
 ## What must always hold
 1. Everything that I put on a piece is finished before that piece is cut free.
@@ -27,11 +22,17 @@
 - The head starts at 0,0 and doesn't return there.
 - The estimate is length over speed, where an engraving's length is its area over the spacing. It
   leaves out speeding up and turning, so a real job takes longer, most of all an engraving.
-- Numbers have at most three decimals, and are never rounded. Lengths run from -100,000 to 100,000 mm.
+- Numbers have at most three decimals, and are never rounded. Lengths run from -100,000 to 100,000 mm,
+  so neither the bed's sides nor the gap may be above that.
 - A number may have a sign, and any but a count of passes may have an exponent, as in 5e1.
 - A job has one material line, anywhere in the file, and at least one outline.
-- Every faulty line of a job is reported, with the first fault in its shape or options. Settings
-  aren't compared with the card until the material is on it. A card is refused at its first fault.
+- Every faulty line of a job is reported, with the first fault in its shape or options. A line
+  with such a fault isn't yet compared with the bed or with other lines. Settings aren't compared
+  with the card until the material is on it. A card is refused at its first fault.
+- The bed, clashes, the gap and repeats are checked even if the material is missing or unlisted. One
+  line's refusals are the bed first, then a clash or a repeat, and then its settings.
+- A repeat names the earliest mark of that shape. A cut names the earliest cut that it crosses or
+  touches, or if there's none, the earliest that's too near.
 - Names are single words, and case matters. An outline's name can't have "=" in it, and a polygon's
   can't have "," either. Outlines may share a name, since the report gives their lines.
 - A line ends at LF, CR LF, CR, a vertical tab, a form feed, or Unicode's NEL, LS or PS. One file may

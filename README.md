@@ -84,6 +84,14 @@ A material's lines end at a blank line, or at a comment line whose first word is
 `# material acrylic`. An operation after that, and before the next material line, makes the card
 faulty. Other comments end nothing, so a single operation can be commented out.
 
+## What goes unnoticed
+
+- A material line that's deleted, with no blank line above it. Its operations pass to the material
+  above, if that one lacks them.
+- Marks that share only part of a line, or that trace one line with different corners.
+- A narrow gap within one polygon.
+- A job file that was cut short.
+
 ## How sure it is
 
 **Proved**
@@ -95,10 +103,12 @@ faulty. Other comments end nothing, so a single operation can be commented out.
   those written under that material, and no such line is passed over or overruled. No operation
   comes after a line that was found to end its material.
 - *Approval.* A job is approved exactly when it has outlines, no line was faulty, its material is
-  listed, no two cuts were found to meet, no mark was found repeated, and the card allows every
-  outline's operation and settings. Each outline keeps the settings that it asked for, and a default
-  fills only what was left out.
+  listed, the card allows every outline's operation and settings, and no outline was found to leave
+  the bed, to be a cut that meets or is too near another, or to repeat a mark. Each outline keeps the
+  settings that it asked for, and a default fills only what was left out.
 - *The bed.* No approved outline leaves the bed that's written on the card's machine line.
+- *The gap.* No point of an approved cut is nearer to another cut than the gap that's written there,
+  even between whole micrometers.
 - *Repeats.* No approved job has two scores, or two engravings, of the same shape.
 - *Geometry.* Two cuts that pass through the same point are never approved, if that point is on whole
   micrometers. The bounding boxes that speed up the search never change which outlines are found to
@@ -119,15 +129,17 @@ would stop with 101 and print no order.
   aren't found to meet, what lies inside an outline, and whether a polygon touches itself. A model
   that shares none of that code judges generated circles, rectangles and polygons, both in pairs and
   as whole run orders.
+- That an outline on the bed, cuts that leave the gap and marks that differ aren't refused, and which
+  earlier line a refusal names. The same model judges these.
 - That a good line of a job or a card is accepted, and that a refusal names the right line. Generated
   cards and jobs are compared with a model, from their text to the printed rows.
-- Which lines of a card end a material, and that marks which differ aren't taken for repeats.
+- Which lines of a card end a material, and that a card has just one machine line.
 - That a missing name or a lost space never changes an outline's shape. The proofs take a line's
   second word as its name.
 - That a safe order is always found, and that it's short. It isn't always the shortest.
 - That every refusal is printed, and that an unreadable file or a faulty card exits with 2.
-- Line endings other than LF, the card's machine line, the estimate, the report's Material line, its
-  Step and Start columns, laying the cells out as a table, and the wording of refusals.
+- Line endings other than LF, the card's travel and spacing, the estimate, the report's Material
+  line, its Step and Start columns, laying the cells out as a table, and the wording of refusals.
 
 A job of 10,000 outlines takes about a second, and one of 50,000 about half a minute. A map of 200
-nested contours, with 2,000 corners each, takes about a second.
+nested contours, with 2,000 corners each, takes about a second. A bed and a gap add little.
