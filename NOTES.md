@@ -1,18 +1,25 @@
 # Notes
 
 ## Open questions
-None.
+- Does a part that's only named by a place line above it, or by one within a part, count as never
+  placed? For now it doesn't, and just the place line is refused. The job is refused either way.
 
 ## What must always hold
 1. Everything that I put on a piece is finished before that piece is cut free.
 2. A job for a material that isn't on the card doesn't run.
 3. No outline runs with an operation, power, speed or number of passes that the card doesn't allow.
 4. An option that I misspell or repeat stops the job. It never leaves a default in force.
-5. Each of my outlines runs once, with exactly the passes, power and speed that I asked for.
+5. Each of my outlines runs once, or once in each copy of its part, with exactly the passes, power
+   and speed that I asked for.
 6. A job with any refusal gets no run order, not even for its good outlines.
 7. No approved job has the same mark twice.
 8. No approved outline leaves the card's bed.
 9. No two approved cuts come nearer than the card's gap.
+10. Each copy runs each of its part's outlines exactly once, where I placed it, with the size and
+    settings that I gave it.
+11. Placing a part never gets anything approved, or cut free early, that wouldn't be if I wrote it
+    out by hand.
+12. No outline that I draw is silently left out.
 
 ## Other rules
 - A mark that crosses or touches a cut runs before it, and so does an engraving that covers its piece.
@@ -24,13 +31,15 @@ None.
   leaves out speeding up and turning, so a real job takes longer, most of all an engraving.
 - Numbers have at most three decimals, and are never rounded. Lengths run from -100,000 to 100,000 mm,
   so neither the bed's sides nor the gap may be above that.
-- A number may have a sign, and any but a count of passes may have an exponent, as in 5e1.
-- A job has one material line, anywhere in the file, and at least one outline.
+- A number may have a sign. Any but `passes`, `copies`, `across` and `turn` may have decimals or an
+  exponent, as in 5e1.
+- A job has one material line, anywhere in the file, even within a part, and at least one outline.
 - Every faulty line of a job is reported, with the first fault in its shape or options. A line
   with such a fault isn't yet compared with the bed or with other lines. Settings aren't compared
   with the card until the material is on it. A card is refused at its first fault.
 - The bed, clashes, the gap and repeats are checked even if the material is missing or unlisted. One
-  line's refusals are the bed first, then a clash or a repeat, and then its settings.
+  line's refusals are the bed first, then a clash or a repeat, and then its settings. A place line
+  gets just the first of them, for the first of its copies' outlines that has any.
 - A repeat names the earliest mark of that shape. A cut names the earliest cut that it crosses or
   touches, or if there's none, the earliest that's too near.
 - Names are single words, and case matters. An outline's name can't have "=" in it, and a polygon's
@@ -42,3 +51,12 @@ None.
   `# material:` don't. Tabs and no-break spaces count as spaces there. A machine line ends nothing.
 - A polygon may repeat its first corner at its end. A corner that's repeated at once doesn't make a
   mark a different shape, but an extra corner along a side does.
+- A part runs from its part line to the next `end`, even if either line is refused. A part line within
+  a part begins nothing. If two parts share a name, place lines copy the first.
+- The settings of a part's outlines are compared with the card even if the part has no copies.
+- Any line in a part but a material, part or place line is an outline line, even if it's faulty. It
+  counts toward the 10,000 outlines, and the part's good outlines are still copied and judged.
+- Ordinary outlines don't count toward the 10,000. More than 10,000 copies are refused even if their
+  part is empty.
+- A place line's X,Y and step are lengths like any other. A later copy's 0,0 may lie beyond the allowed
+  lengths, so long as its corners and centers don't.
