@@ -1,8 +1,9 @@
 // Decides whether a job may run.
 import ./cards { Bed, Card, Material }
 import ./geometry { Length, Point }
-import ./jobs { Job, Request }
+import ./jobs { Job }
 import ./problems { Problem, Refusal }
+import ./requests { Request }
 import ./settings { Operation, Settings, show_length }
 import ./shapes { Form, Shape, parts_are_near, parts_meet }
 

@@ -1,4 +1,6 @@
 import random
+import ./geometry { Point }
+import ./settings { Choices }
 import ./sketches { Sketch }
 
 const tag: Str = embed "../examples/tag.job"
