@@ -39,7 +39,7 @@ test "reading goes on past a faulty line" {
   expect job.refusals.map(refusal => refusal.describe()) == [
     "line 2: the job already has a material",
     "line 3: expected material NAME",
-    `line 5: expected material, rect, circle or polygon, but found "square"`,
+    `line 5: expected material, rect, circle, polygon, part or end, but found "square"`,
   ]
 }
 
@@ -99,4 +99,12 @@ test "a slip in a line's name or spaces never gives another shape" (seed: u64) {
 test "a comment ends at Unicode's line separator" {
   job = read("material oak\nrect tag 0,0 50,50 op=cut # the tag\u{2028}circle hole 9,9 3 op=cut\n")
   expect job.requests.map(request => request.name) == ["tag", "hole"]
+}
+
+test "a part's outlines are read like any other, but don't run as they're drawn" {
+  job = read("part a\ncircle b 0,0 1 op=cut\ncircle c 0,0 0 op=cut\nend\ncircle d 0,0 1 op=cut")
+  expect job.drawn.map(request => request.name) == ["b"]
+  expect job.requests.map(request => request.name) == ["d"]
+  expect job.refusals.map(refusal => refusal.describe())
+    == ["line 3: the radius has to be above 0", "line 1: the part a is never placed"]
 }

@@ -356,3 +356,36 @@ test "a job may fill the bed and leave just the gap, on a card with an operation
     "Estimated time: 38 s",
   ]
 }
+
+// The report on these lines, which begin at line 2, under the card of the cases for parts.
+fn batch_report(limits: Str, lines: [Str]) -> CommandResult {
+  card = cards.read(
+    [
+      "machine travel=200,spacing=0.1,{limits}",
+      "material ply",
+      "  cut power=40..90,speed=5..30,passes=1..3 defaults power=70,speed=12,passes=1",
+      "  score power=5..30,speed=50..200,passes=1..2 defaults power=15,speed=100,passes=1",
+      "  engrave power=10..50,speed=100..400,passes=1..2 defaults power=25,speed=300,passes=1",
+    ].join("\n")
+  )
+
+  verdict = judge(card, "material ply\n{lines.join("\n")}\n")
+  CommandResult { exit_code: verdict.exit_code, stdout: verdict.report }
+}
+
+test "a part that's never placed, a stray end and an empty part are refused" {
+  expect batch_report("", [
+    "rect base 0,0 50,50 op=cut",
+    "part lid",
+    "  rect edge 0,0 50,50 op=cut",
+    "end",
+    "end",
+    "part blank",
+    "end",
+  ])
+    == refused([
+      "line 3: the part lid is never placed",
+      "line 6: there's no part to end",
+      "line 7: the part blank has no outlines",
+    ])
+}

@@ -61,7 +61,7 @@ pub fn read(statement: Statement) -> Request {
 
   words = statement.words
   kind = ShapeKind.from_name(words[0]) else fail Problem {
-    message: "expected material, rect, circle or polygon, but found \"{words[0]}\"",
+    message: "expected material, rect, circle, polygon, part or end, but found \"{words[0]}\"",
   }
 
   last = words.size - 1
