@@ -175,7 +175,7 @@ fn settle(request: Request, material: Material) -> Outline {
   claim succeeds == is_allowed(request, material)
   claim if succeeds { fulfills(result, request, material) }
 
-  Request { line, name, shape, operation, choices } = request
+  Request { line, name, shape, operation, choices, .. } = request
   recipe = material.recipes.get(operation)
     else fail Problem { message: "the card doesn't allow op={operation.name} on this material" }
 

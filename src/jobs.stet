@@ -1,4 +1,5 @@
 // A job as its member wrote it, before it's checked against the card.
+import ./batches
 import ./parts { keyword_of }
 import ./problems { Problem, Refusal }
 import ./requests { Request }
@@ -22,7 +23,9 @@ spec fn MaterialLine.is_written_as(self, statement: Statement) -> Bool {
   @line == statement.line and statement.words == ["material", @name]
 }
 
-fn is_about_parts(statement: Statement) -> Bool { keyword_of(statement) is some(:part | :end) }
+fn is_about_parts(statement: Statement) -> Bool {
+  keyword_of(statement) is some(:part | :end | :place)
+}
 
 // Goes on past a faulty line, so that the member sees them all at once.
 pub fn read(text: Str) -> Job {
@@ -30,12 +33,16 @@ pub fn read(text: Str) -> Job {
   layout = parts.find(written)
   var listing = read_listing(written)
   drawn = listing.requests.filter(request => layout.inner_lines.has(request.line))
-  listing.requests.retain(request => not layout.inner_lines.has(request.line))
+  placed = batches.place_all(written, layout, drawn)
+  var running = take listing.requests
+  running.retain(request => not layout.inner_lines.has(request.line))
+  running.append(take placed.copies)
+  running.sort_by(request => request.standing_line())
   Job {
     material: listing.material,
-    requests: take listing.requests,
+    requests: running,
     drawn,
-    refusals: listing.refusals + layout.refusals,
+    refusals: listing.refusals + layout.refusals + placed.refusals,
   }
 }
 

@@ -39,7 +39,7 @@ test "reading goes on past a faulty line" {
   expect job.refusals.map(refusal => refusal.describe()) == [
     "line 2: the job already has a material",
     "line 3: expected material NAME",
-    `line 5: expected material, rect, circle, polygon, part or end, but found "square"`,
+    `line 5: expected material, rect, circle, polygon, part, end or place, but found "square"`,
   ]
 }
 

@@ -389,3 +389,8 @@ test "a part that's never placed, a stray end and an empty part are refused" {
       "line 7: the part blank has no outlines",
     ])
 }
+
+test "a place line within a part that has no end is refused, and so is the part" {
+  expect batch_report("", ["part tag", "  rect edge 0,0 30,20 op=cut", "place tag 10,10"])
+    == refused(["line 2: the part tag has no end", "line 4: a place line can't be within a part"])
+}

@@ -8,6 +8,8 @@ pub type Keyword = material | part | end | place
 // The part lies between the lines `line` and `end`. Its `outline_lines` include any faulty ones.
 pub data Part { line: Int, end: Int, outline_lines: Size }
 
+pub fn Part.holds(self, line: Int) -> Bool { @line < line < @end }
+
 // `inner_lines` has the lines that are within a part, even one whose part line is refused.
 // `refusals` has the faulty part and end lines.
 pub data Layout {

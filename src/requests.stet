@@ -6,7 +6,18 @@ import ./settings { Choices, Operation, Quantity, spells }
 import ./shapes { Shape }
 import ./statements { Statement }
 
-pub data Request { line: Int, name: Text, shape: Shape, operation: Operation, choices: Choices }
+// `line` is where it's drawn. An outline of a copy also has the line that placed it.
+pub data Request {
+  line: Int,
+  name: Text,
+  shape: Shape,
+  operation: Operation,
+  choices: Choices,
+  place_line: Int? = none,
+}
+
+// The line that it would be on if the job's copies were written out by hand.
+pub fn Request.standing_line(self) -> Int { @place_line else @line }
 
 type ShapeKind = rect | circle | polygon
 
@@ -17,6 +28,7 @@ pub spec fn Request.is_written_as(self, statement: Statement) -> Bool {
   words = statement.words
   list = words.last() else return false
   @line == statement.line
+    and @place_line is none
     and words.size >= 3
     and @name == words[1]
     and describes(words[0], words[2..words.size - 1], @shape)
@@ -61,7 +73,7 @@ pub fn read(statement: Statement) -> Request {
 
   words = statement.words
   kind = ShapeKind.from_name(words[0]) else fail Problem {
-    message: "expected material, rect, circle, polygon, part or end, but found \"{words[0]}\"",
+    message: "expected material, rect, circle, polygon, part, end or place, but found \"{words[0]}\"",
   }
 
   last = words.size - 1
@@ -121,7 +133,7 @@ fn read_shape(kind: ShapeKind, words: [Text]) -> Shape {
   }
 }
 
-fn read_point(word: Str) -> Point {
+pub fn read_point(word: Str) -> Point {
   claim if succeeds { spells_point(word, result) }
 
   (x, some(y)) = word.cut(',') else fail Problem { message: "expected X,Y, but found \"{word}\"" }

@@ -3,6 +3,7 @@ part proofs/shapes
 
 import math { pi, tau }
 import ./geometry { Bounds, Circle, FinePoint, Length, Point, Segment, cross, dot }
+import ./motions { Motion }
 import ./problems { Problem }
 import ./stretches { Stretch }
 
@@ -149,6 +150,14 @@ pub fn Shape.polygon(corners: [Point]) -> Shape {
   }
 
   Shape { form: :polygon(edges), parts, start, bounds }
+}
+
+// A copy is made from its center or its corners, just as if they had been written out.
+pub fn Shape.moved(self, motion: Motion) -> Shape {
+  match @form {
+    :circle(circle) => Shape.circle(Circle { ..circle, center: motion.apply(circle.center) })
+    :polygon(edges) => Shape.polygon(edges.map(edge => motion.apply(edge.from)))
+  }
 }
 
 fn touches_itself(edges: [Segment], parts: [Stretch]) -> Bool {
