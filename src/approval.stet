@@ -1,5 +1,5 @@
 // Decides whether a job may run.
-import ./cards { Bed, Card, Material }
+import ./cards { Bed, Card, Machine, Material }
 import ./geometry { Length, Point }
 import ./jobs { Job }
 import ./problems { Problem, Refusal }
@@ -10,6 +10,9 @@ import ./shapes { Form, Shape, parts_are_near, parts_meet }
 pub data Outline { line: Int, name: Text, shape: Shape, operation: Operation, settings: Settings }
 pub data Approved { material: Text, outlines: List<Outline> }
 pub data Refused { refusals: List<Refusal> }
+
+// What's wrong with where the request at this index lies.
+data Misfit { at: Size, message: Text }
 
 spec fn Outline.cuts_at(self, point: Point) -> Bool {
   @operation == :cut and @shape.passes_through(point)
@@ -67,7 +70,8 @@ pub fn approve(card: Card, job: Job) -> Approved {
       and repeats_no_mark(job.requests)
       and job.material is some(named)
       and card.materials.get(named.name) is some(material)
-      and every request in job.requests { is_allowed(request, material) })
+      and (every request in job.requests { is_allowed(request, material) })
+      and every request in job.drawn { is_allowed(request, material) })
   claim if succeeds {
     job.material?.name == result.material
       and card.materials.get(result.material) is some(material)
@@ -120,9 +124,7 @@ pub fn approve(card: Card, job: Job) -> Approved {
   }
 
   // One line's refusals stay in the order that they're added.
-  var refusals = job.refusals + overhangs(job.requests, card.machine.bed)
-  refusals.append(clashes(job.requests, card.machine.gap))
-  refusals.append(repeats(job.requests))
+  var refusals = job.refusals + misfits(job.requests, card.machine)
   if job.requests.is_empty() and job.refusals.is_empty() {
     refusals.push(Refusal { line: none, message: "the job has no outlines" })
   }
@@ -139,12 +141,15 @@ pub fn approve(card: Card, job: Job) -> Approved {
 
   (outlines, beyond_card) = settle_all(job.requests, material)
   refusals.append(beyond_card)
+  refusals.append(settle_all(job.drawn, material).1)  // A part may have no copies.
   if not refusals.is_empty() { fail refused(refusals) }
   Approved { material: named.name, outlines }
 }
 
 fn refused(refusals: [Refusal]) -> Refused {
-  Refused { refusals: refusals.sorted_by(refusal => refusal.line else 0) }
+  var in_order = refusals.sorted_by(refusal => refusal.line else 0)
+  in_order.dedup()  // A fault in a part's settings is found again in each copy.
+  Refused { refusals: in_order }
 }
 
 fn unlisted(card: Card, name: Str) -> Problem {
@@ -182,15 +187,36 @@ fn settle(request: Request, material: Material) -> Outline {
   Outline { line, name, shape, operation, settings: recipe.settle(choices) }
 }
 
-fn overhangs(requests: [Request], limit: Bed?) -> List<Refusal> {
+// The refusals for the bed, clashes, the gap and repeats. A place line gets only its first.
+fn misfits(requests: [Request], machine: Machine) -> List<Refusal> {
+  claim result.is_empty()
+    == (stays_on_bed(requests, machine.bed)
+      and keeps_cuts_apart(requests, machine.gap)
+      and repeats_no_mark(requests))
+
+  found = overhangs(requests, machine.bed) + clashes(requests, machine.gap) + repeats(requests)
+  var refusals = List<Refusal>()
+  for misfit in found.sorted_by(each => each.at) {
+    request = requests[misfit.at]
+    if request.place_line is some(line) and refusals.last()?.line == line { continue }
+    refusals.push(Refusal { line: request.standing_line(), message: misfit.message })
+  }
+
+  refusals
+}
+
+fn overhangs(requests: [Request], limit: Bed?) -> List<Misfit> {
   claim result.is_empty() == stays_on_bed(requests, limit)
 
   bed = limit else return []
   size = "{show_length(bed.width)} x {show_length(bed.height)} mm"
-  requests.filter(request => not bed.holds(request.shape.bounds)).map(request => Refusal {
-    line: request.line,
-    message: "{request.name} goes beyond the bed of {size}",
-  })
+  var found = List<Misfit>()
+  for at, request in requests {
+    if bed.holds(request.shape.bounds) { continue }
+    found.push(Misfit { at, message: "{request.name} goes beyond the bed of {size}" })
+  }
+
+  found
 }
 
 // Cuts that meet can free a piece that neither one surrounds, or run over each other's piece.
@@ -203,19 +229,21 @@ fn crowds(a: Request, b: Request, gap: Length) -> Bool {
   a.operation == :cut and b.operation == :cut and a.shape.is_near(b.shape, gap)
 }
 
-fn clashes(requests: [Request], gap: Length?) -> List<Refusal> {
+fn clashes(requests: [Request], gap: Length?) -> List<Misfit> {
   claim result.is_empty() == keeps_cuts_apart(requests, gap)
 
-  var refusals = List<Refusal>()
-  for i, request in requests {
+  var found = List<Misfit>()
+  for at, request in requests {
     if request.operation != :cut { continue }
-    if clash_with(requests[..i], request, gap) is some(refusal) { refusals.push(refusal) }
+    if clash_with(requests[..at], request, gap) is some(message) {
+      found.push(Misfit { at, message })
+    }
   }
 
-  refusals
+  found
 }
 
-fn clash_with(earlier: [Request], request: Request, gap: Length?) -> Refusal? {
+fn clash_with(earlier: [Request], request: Request, gap: Length?) -> Text? {
   claim (result is none) == every other in earlier { are_apart(request, other, gap) }
 
   least = gap else return crossing(earlier, request)
@@ -226,17 +254,17 @@ fn clash_with(earlier: [Request], request: Request, gap: Length?) -> Refusal? {
     else conflict(request, "is less than {show_length(least)} mm from", earlier[at])
 }
 
-fn crossing(earlier: [Request], request: Request) -> Refusal? {
+fn crossing(earlier: [Request], request: Request) -> Text? {
   conflict(request, "crosses or touches", try earlier.first_where(other => clash(request, other)))
 }
 
 // A mark that's made twice can burn its line with more passes than the card allows.
-fn repeats(requests: [Request]) -> List<Refusal> {
+fn repeats(requests: [Request]) -> List<Misfit> {
   claim result.is_empty() == repeats_no_mark(requests)
 
-  var refusals = List<Refusal>(), earliest = Map<(Operation, Form), Size>()
+  var found = List<Misfit>(), earliest = Map<(Operation, Form), Size>()
   for i, request in requests {
-    invariant refusals.is_empty() == repeats_no_mark(requests[..i])
+    invariant found.is_empty() == repeats_no_mark(requests[..i])
     invariant every j in 0..i {
       requests[j].operation == :cut
         or earliest.has((requests[j].operation, requests[j].shape.normal_form()))
@@ -248,17 +276,16 @@ fn repeats(requests: [Request]) -> List<Refusal> {
 
     if request.operation == :cut { continue }
     first = earliest.get_or_insert((request.operation, request.shape.normal_form()), i)
-    if first != i { refusals.push(conflict(request, "repeats", requests[first])) }
+    if first != i {
+      found.push(Misfit { at: i, message: conflict(request, "repeats", requests[first]) })
+    }
   }
 
-  refusals
+  found
 }
 
-// Refuses the later of two outlines that have the same operation.
-fn conflict(later: Request, fault: Str, earlier: Request) -> Refusal {
+// Why the later of two outlines that have the same operation is refused.
+fn conflict(later: Request, fault: Str, earlier: Request) -> Text {
   kind = later.operation.name
-  Refusal {
-    line: later.line,
-    message: "the {kind} {later.name} {fault} the {kind} {earlier.name} on line {earlier.line}",
-  }
+  "the {kind} {later.name} {fault} the {kind} {earlier.name} on line {earlier.standing_line()}"
 }

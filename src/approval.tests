@@ -183,3 +183,48 @@ test "one micrometer decides the gap, even on a slant and at the largest size" {
   expect complaints(lines, "gap={wider}")
     == ["line 3: the cut b is less than {wider} mm from the cut a on line 2"]
 }
+
+test "a fault in a part's settings is reported once, however many copies there are" {
+  part = "material plywood-3mm\npart a\ncircle b 0,0 1 op=cut,power=95\nend"
+  fault: Text = "line 3: power=95 is beyond the card's limits of 40..90"
+  expect complaints([part, "place a 0,0"]) == [fault]
+  expect complaints([part, "place a 0,0", "place a 5,0", "place a 9,0"]) == [fault]
+  expect complaints([part]) == ["line 2: the part a is never placed", fault]
+}
+
+test "a part isn't judged where it's drawn" {
+  expect complaints(
+    [
+      "material plywood-3mm",
+      "part a\ncircle b 0,0 5 op=cut\ncircle c 5,5 1 op=score\nend",
+      "circle d 5,5 4 op=cut\ncircle e 5,5 1 op=score",
+      "place a 20,20",
+    ],
+    "bed=30x30,gap=1",
+  ) == []
+}
+
+test "a place line gets its first outline's first refusal, and the rest still count later" {
+  lines = [
+    "material plywood-3mm",
+    "part a\ncircle mark 0,0 1 op=score\ncircle edge 0,0 5 op=cut\nend",
+    "circle b 3,3 1 op=score",
+    "place a 3,3",
+    "circle c 9,3 1 op=cut",
+    "place a 3,4",
+  ]
+
+  expect complaints(lines, "bed=30x30") == [
+    "line 7: the score a[1].mark repeats the score b on line 6",
+    "line 8: the cut c crosses or touches the cut a[1].edge on line 7",
+    "line 9: a[2].edge goes beyond the bed of 30 x 30 mm",
+  ]
+}
+
+test "a part's own outlines may clash, which is blamed on each line that places it" {
+  part = "part a\ncircle b 0,0 2 op=cut\ncircle c 1,0 2 op=cut\nend"
+  expect complaints(["material plywood-3mm", part, "place a 0,0", "place a 50,0"]) == [
+    "line 6: the cut a[1].c crosses or touches the cut a[1].b on line 6",
+    "line 7: the cut a[2].c crosses or touches the cut a[2].b on line 7",
+  ]
+}
