@@ -394,3 +394,45 @@ test "a place line within a part that has no end is refused, and so is the part"
   expect batch_report("", ["part tag", "  rect edge 0,0 30,20 op=cut", "place tag 10,10"])
     == refused(["line 2: the part tag has no end", "line 4: a place line can't be within a part"])
 }
+
+fn approved(lines: [Str]) -> CommandResult {
+  CommandResult { stdout: "Material: ply\n\n{lines.join("\n")}\n" }
+}
+
+test "each outline of each copy is a step, with the line where it's drawn" {
+  expect batch_report("bed=600x400,gap=0.2", [
+    "part tag",
+    "  rect edge 0,0 30,20 op=cut,power=80,passes=2",
+    "  circle hole 5,5 2 op=cut",
+    "end",
+    "place tag 10,10 copies=3,across=2,step=40x100",
+  ])
+    == approved([
+      "Step  Outline      Line  Operation  Power  Speed  Passes  Start   Seconds",
+      "   1  tag[1].hole     4  cut           70     12       1  17,15       1.0",
+      "   2  tag[1].edge     3  cut           80     12       2  10,10      16.7",
+      "   3  tag[2].hole     4  cut           70     12       1  57,15       1.0",
+      "   4  tag[2].edge     3  cut           80     12       2  50,10      16.7",
+      "   5  tag[3].hole     4  cut           70     12       1  17,115      1.0",
+      "   6  tag[3].edge     3  cut           80     12       2  10,110     16.7",
+      "",
+      "Travel: 205.8 mm in 1.0 s",
+      "Estimated time: 54 s",
+    ])
+}
+
+test "a part's settings are refused once, and each place line for its first misfit" {
+  expect batch_report("bed=600x400", [
+    "part coaster",
+    "  circle edge 45,45 45 op=cut,power=95",
+    "  rect logo 30,35 60,55 op=engrave",
+    "end",
+    "place coaster 5,5 copies=6,across=3,step=90x95",
+    "place coaster 325,205 copies=8,across=4,step=95x95",
+  ])
+    == refused([
+      "line 3: power=95 is beyond the card's limits of 40..90",
+      "line 6: the cut coaster[2].edge crosses or touches the cut coaster[1].edge on line 6",
+      "line 7: coaster[9].edge goes beyond the bed of 600 x 400 mm",
+    ])
+}

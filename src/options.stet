@@ -84,3 +84,7 @@ fn unknown_option(item: Str, names: [Text]) -> Problem {
   (name, _) = item.cut('=')
   Problem { message: "unknown option \"{name}\" (the options are {names.join(", ")})" }
 }
+
+pub fn misplaced() -> Problem {
+  Problem { message: "the options have to come last, with commas and no spaces between them" }
+}

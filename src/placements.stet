@@ -1,17 +1,55 @@
 // What a place line asks for.
 import ./geometry { Point }
 import ./motions { Motion }
+import ./options
 import ./problems { Problem }
-import ./requests { read_point }
+import ./requests { read_length, read_point }
 
-pub data Placement { origin: Point }
+pub type Count = Int where it >= 1
 
-pub fn usage() -> Problem { Problem { message: "expected place NAME X,Y" } }
+// `across` copies make a row. `step` has the distances to the next copy and to the next row.
+pub data Placement { origin: Point, copies: Count, across: Count, step: Point }
+
+const option_names: List<Text> = ["copies", "across", "step"]
+
+pub fn usage() -> Problem {
+  Problem { message: "expected place NAME X,Y, and then any options" }
+}
 
 // Reads the words that follow the part's name.
 pub fn read(words: [Text]) -> Placement {
-  [origin] = words else fail usage()
-  Placement { origin: read_point(origin) }
+  if words.is_empty() or words[0].has('=') { fail usage() }
+  if words.size > 2 { fail options.misplaced() }
+  origin = read_point(words[0])
+  values = options.read(words.get(1) else "", option_names)
+  copies = read_count("copies", values) else 1
+  across = read_count("across", values) else copies
+  step = if values.get("step") is some(text) {
+    read_step(text)
+  } else if copies == 1 {
+    Point { x: 0, y: 0 }
+  } else {
+    fail Problem { message: "step isn't given, and several copies need it" }
+  }
+
+  Placement { origin, copies, across, step }
 }
 
-pub fn Placement.motion(self) -> Motion { Motion { x: @origin.x, y: @origin.y } }
+fn read_count(name: Str, values: Map<Text, Text>) -> Count? {
+  text = try values.get(name)
+  if text.to_int() is some(number) and Count.of(number) is some(count) { return count }
+  fail Problem { message: "{name} \"{text}\" isn't a whole number from 1 up" }
+}
+
+fn read_step(text: Str) -> Point {
+  (x, some(y)) = text.cut('x')
+    else fail Problem { message: "expected step=DXxDY, but found \"{text}\"" }
+
+  Point { x: read_length(x), y: read_length(y) }
+}
+
+// Copies are counted from 0 here, row by row.
+pub fn Placement.motion(self, index: Size) -> Motion {
+  (row, column) = (index / @across, index % @across)
+  Motion { x: @origin.x + column * @step.x, y: @origin.y + row * @step.y }
+}

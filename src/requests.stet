@@ -79,11 +79,7 @@ pub fn read(statement: Statement) -> Request {
   last = words.size - 1
   list_at = words.find_where(word => word.contains("=")) else fail usage(kind)
   if list_at < 2 { fail usage(kind) }
-  if list_at != last {
-    fail Problem {
-      message: "the options have to come last, with commas and no spaces between them",
-    }
-  }
+  if list_at != last { fail options.misplaced() }
 
   // A polygon has any number of corners, so one that's taken for its name wouldn't be missed.
   if kind == :polygon and words[1].has(',') {
@@ -141,7 +137,7 @@ pub fn read_point(word: Str) -> Point {
 }
 
 // Reads millimeters, and returns micrometers.
-fn read_length(text: Str) -> Int {
+pub fn read_length(text: Str) -> Int {
   if Quantity.read(text) is some(mm) and -max_coordinate <= mm.units <= max_coordinate {
     return mm.units
   }

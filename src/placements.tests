@@ -1,0 +1,50 @@
+fn placement_of(text: Str) -> Placement { read(text.words().map(word => Text(word))) }
+
+fn complaint(text: Str) -> Text {
+  _ = placement_of(text) catch problem { return problem.message }
+  ""
+}
+
+// Where each copy's 0,0 goes, in mm.
+fn origins(text: Str) -> List<(Int, Int)> {
+  placement = placement_of(text)
+  List.filled_by(placement.copies, index => {
+    motion = placement.motion(index)
+    (motion.x / 1000, motion.y / 1000)
+  })
+}
+
+test "copies fill a row at a time, and the last row may be short" {
+  expect origins("1,2 copies=5,across=2,step=10x-100")
+    == [(1, 2), (11, 2), (1, -98), (11, -98), (1, -198)]
+  expect origins("1,2 step=0x5,across=1,copies=2,") == [(1, 2), (1, 7)]
+}
+
+test "there's one copy and one row, unless the options say otherwise" {
+  expect origins("1,2{each("", " copies=1", " across=3", " step=5x5")}") == [(1, 2)]
+  expect origins("0,0 copies=3,step=-1e1x7{each("", ",across=9")}") == [(0, 0), (-10, 0), (-20, 0)]
+}
+
+test "no slip in a place line's options leaves a default in force" {
+  expect complaint("0,0 copys=2") == `unknown option "copys" (the options are copies, across, step)`
+  expect complaint("0,0 across=2,across=2") == "across is given more than once"
+  expect complaint("0,0 copies") == `copies needs "=" and a value`
+  expect complaint("0,0 copies=2,across=1") == "step isn't given, and several copies need it"
+  expect complaint("0,0 step=5,copies=2") == `expected step=DXxDY, but found "5"`
+  expect complaint("copies=2,step=5x5") == usage().message
+  expect complaint("0,0 {each("copies=2, step=5x5", "step=5x5 copies=2", "copies =2")}")
+    == "the options have to come last, with commas and no spaces between them"
+}
+
+test "a count is a whole number from 1, and a step is two lengths" {
+  for text in ["0", "-1", "1.5", "1e1", "", "9223372036854775808"] {
+    name = each("copies", "across")
+    expect complaint("0,0 step=1x1,{name}={text}")
+      == "{name} \"{text}\" isn't a whole number from 1 up"
+  }
+
+  for text in ["", "1x1", "0.0001", "100000.001"] {
+    expect complaint("0,0 step=1x{text}")
+      == "\"{text}\" isn't a length from -100000 to 100000 mm, with up to 3 decimals"
+  }
+}
