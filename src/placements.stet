@@ -1,6 +1,6 @@
 // What a place line asks for.
 import ./geometry { Point }
-import ./motions { Motion }
+import ./motions { Motion, Turn }
 import ./options
 import ./problems { Problem }
 import ./requests { read_length, read_point }
@@ -8,9 +8,16 @@ import ./requests { read_length, read_point }
 pub type Count = Int where it >= 1
 
 // `across` copies make a row. `step` has the distances to the next copy and to the next row.
-pub data Placement { origin: Point, copies: Count, across: Count, step: Point }
+pub data Placement {
+  origin: Point,
+  copies: Count,
+  across: Count,
+  step: Point,
+  is_mirrored: Bool,
+  turn: Turn,
+}
 
-const option_names: List<Text> = ["copies", "across", "step"]
+const option_names: List<Text> = ["copies", "across", "step", "mirror", "turn"]
 
 pub fn usage() -> Problem {
   Problem { message: "expected place NAME X,Y, and then any options" }
@@ -24,6 +31,8 @@ pub fn read(words: [Text]) -> Placement {
   values = options.read(words.get(1) else "", option_names)
   copies = read_count("copies", values) else 1
   across = read_count("across", values) else copies
+  is_mirrored = read_mirror(values.get("mirror") else "no")
+  turn = read_turn(values.get("turn") else "0")
   step = if values.get("step") is some(text) {
     read_step(text)
   } else if copies == 1 {
@@ -32,7 +41,7 @@ pub fn read(words: [Text]) -> Placement {
     fail Problem { message: "step isn't given, and several copies need it" }
   }
 
-  Placement { origin, copies, across, step }
+  Placement { origin, copies, across, step, is_mirrored, turn }
 }
 
 fn read_count(name: Str, values: Map<Text, Text>) -> Count? {
@@ -48,8 +57,26 @@ fn read_step(text: Str) -> Point {
   Point { x: read_length(x), y: read_length(y) }
 }
 
+fn read_mirror(text: Str) -> Bool {
+  match text {
+    "yes" => true
+    "no" => false
+    else => fail Problem { message: "mirror \"{text}\" isn't yes or no" }
+  }
+}
+
+fn read_turn(text: Str) -> Turn {
+  Turn.all.first_where(turn => text.to_int() == turn.degrees)
+    else fail Problem { message: "turn \"{text}\" isn't 0, 90, 180 or 270" }
+}
+
 // Copies are counted from 0 here, row by row.
 pub fn Placement.motion(self, index: Size) -> Motion {
   (row, column) = (index / @across, index % @across)
-  Motion { x: @origin.x + column * @step.x, y: @origin.y + row * @step.y }
+  Motion {
+    is_mirrored: @is_mirrored,
+    turn: @turn,
+    x: @origin.x + column * @step.x,
+    y: @origin.y + row * @step.y,
+  }
 }

@@ -26,7 +26,8 @@ test "there's one copy and one row, unless the options say otherwise" {
 }
 
 test "no slip in a place line's options leaves a default in force" {
-  expect complaint("0,0 copys=2") == `unknown option "copys" (the options are copies, across, step)`
+  expect complaint("0,0 copys=2")
+    == `unknown option "copys" (the options are copies, across, step, mirror, turn)`
   expect complaint("0,0 across=2,across=2") == "across is given more than once"
   expect complaint("0,0 copies") == `copies needs "=" and a value`
   expect complaint("0,0 copies=2,across=1") == "step isn't given, and several copies need it"
@@ -46,5 +47,28 @@ test "a count is a whole number from 1, and a step is two lengths" {
   for text in ["", "1x1", "0.0001", "100000.001"] {
     expect complaint("0,0 step=1x{text}")
       == "\"{text}\" isn't a length from -100000 to 100000 mm, with up to 3 decimals"
+  }
+}
+
+test "a part is mirrored and then turned, and neither changes the step" {
+  (list, x, y) = each(
+    ("mirror=no,turn=0", 2, 1),
+    ("turn=90", -1, 2),
+    ("turn=180", -2, -1),
+    ("turn=270", 1, -2),
+    ("mirror=yes", -2, 1),
+    ("turn=90,mirror=yes", -1, -2),
+    ("mirror=yes,turn=180", 2, -1),
+    ("mirror=yes,turn=270", 1, 2),
+  )
+
+  last = placement_of("1,2 copies=4,across=2,step=10x20,{list}").motion(3)
+  expect last.apply(Point { x: 2, y: 1 }) == Point { x: 11_000 + x, y: 22_000 + y }
+}
+
+test "mirror and turn take only their own values" {
+  for text in ["", "Yes", "true", "-90", "45", "360", "9e1"] {
+    expect complaint("0,0 mirror={text}") == "mirror \"{text}\" isn't yes or no"
+    expect complaint("0,0 turn={text}") == "turn \"{text}\" isn't 0, 90, 180 or 270"
   }
 }
