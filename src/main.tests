@@ -1,6 +1,7 @@
 // These tests run the real main on a simulated machine.
 import random { Rng }
 import server/scenarios { CommandResult, run_command, write_file }
+import ./sketches { Sketch, Spot }
 
 const shop: Str = embed "../examples/shop.card"
 const tag: Str = embed "../examples/tag.job"
@@ -532,4 +533,130 @@ test "each faulty place line is refused, and uses no numbers" {
       "line 10: there's no part tga above this line",
       "line 11: tag[1].edge goes beyond the bed of 600 x 400 mm",
     ])
+}
+
+// The model writes each job twice: with parts, and with every copy written out by hand.
+data ModelOutline { name: Text, sketch: Sketch, options: Text, line: Int }
+data ModelPart { name: Text, outlines: List<ModelOutline>, copies: Int = 0 }
+
+// `origins` has, for each line that's written by hand, the line that draws it and the line that
+// it counts as. Both jobs begin at line 2.
+data ModelJob {
+  mm: F64,
+  lines: List<Text> = [],
+  by_hand: List<Text> = [],
+  origins: Map<Text, (Int, Int)> = Map(),
+}
+
+fn ModelJob.next_line(self) -> Int { @lines.size + 2 }
+
+fn ModelJob.draw_outline(edit self, around: Spot, edit rng: Rng) -> ModelOutline {
+  line = @next_line()
+  options = ["op=cut", "op=cut,passes=2,speed=7", "op=score,power=9", "op=engrave"][rng.below(4)]
+  sketch = Sketch.draw(edit rng).moved(around)
+  @lines.push(sketch.line("n{line}", options, @mm))
+  ModelOutline { name: "n{line}", sketch, options, line }
+}
+
+fn ModelJob.write_out(edit self, outline: ModelOutline, counts_as: Int) {
+  @origins["{@by_hand.size + 2}"] = (outline.line, counts_as)
+  @by_hand.push(outline.sketch.line(outline.name, outline.options, @mm))
+}
+
+fn ModelJob.place(edit self, edit part: ModelPart, origin: Spot, step: Spot, edit rng: Rng) {
+  (copies, across) = (1 + rng.below(5), 1 + rng.below(5))
+  (is_mirrored, turns) = (rng.below(2) == 0, rng.below(4))
+  var items: List<Text> = ["step={step.word(@mm).replace(",", "x")}"]
+  if copies > 1 { items.push("copies={copies}") }
+  if across < copies { items.push("across={across}") }
+  if is_mirrored { items.push("mirror=yes") }
+  if turns > 0 { items.push("turn={90 * turns}") }
+  rng.shuffle(edit items)
+  line = @next_line()
+  @lines.push("place {part.name} {origin.word(@mm)} {items.join(",")}")
+
+  var here = origin
+  for made in 1..=copies {
+    part.copies += 1
+    for outline in part.outlines {
+      var sketch = if is_mirrored { outline.sketch.mirrored() } else { outline.sketch }
+      for _ in 0..turns { sketch = sketch.turned() }
+      name = "{part.name}[{part.copies}].{outline.name}"
+      @write_out(ModelOutline { ..outline, name, sketch: sketch.moved(here) }, line)
+    }
+
+    here = if made % across == 0 {
+      Spot { x: origin.x, y: here.y + step.y }
+    } else {
+      Spot { x: here.x + step.x, y: here.y }
+    }
+  }
+}
+
+// The wider the spread, the likelier the job is to be approved.
+fn ModelJob.draw(mm: F64, spread: Int, edit rng: Rng) -> ModelJob {
+  (zero, middle) = (Spot { x: 0.0, y: 0.0 }, Spot { x: 300.0, y: 300.0 })
+  var job = ModelJob { mm }, drawn = List<ModelPart>()
+  for name in ["a", "end"] {
+    job.lines.push("part {name}")
+    outlines = List.filled_by(1 + rng.below(3), _ => job.draw_outline(zero, edit rng))
+    drawn.push(ModelPart { name, outlines })
+    job.lines.push("end")
+    for round in 0..1 + rng.below(2) {
+      which = if round == 0 { drawn.size - 1 } else { rng.below(drawn.size) }
+      (origin, step) = (middle.nudged(2 * spread, edit rng), zero.nudged(spread, edit rng))
+      job.place(edit drawn[which], origin, step, edit rng)
+      if rng.below(2) == 0 {
+        outline = job.draw_outline(origin.nudged(spread / 4, edit rng), edit rng)
+        job.write_out(outline, outline.line)
+      }
+    }
+  }
+
+  job
+}
+
+fn ModelJob.origin_of(self, line_by_hand: Str) -> (Int, Int) {
+  @origins.get(line_by_hand) else panic("every line by hand has an origin")
+}
+
+// The refusals of the job by hand, on the lines that they count as, and one for each place line.
+fn ModelJob.expected_refusals(self, report_by_hand: Str) -> List<Text> {
+  var expected = List<Text>(), seen = Set<Int>()
+  for refusal in report_by_hand.lines()[1..] {
+    var words = refusal.words().map(word => Text(word))
+    (drawn_at, line) = @origin_of(words[1].trim_suffix(":"))
+    if drawn_at != line and seen.has(line) { continue }
+    seen.add(line)
+    words[1] = "{line}:"
+    last = words.size - 1
+    if words[last - 1] == "line" { words[last] = "{@origin_of(words[last]).1}" }
+    expected.push(words.join(" "))
+  }
+
+  expected
+}
+
+test "a job with parts is approved, ordered, timed or refused as if it were written out by hand" (
+  seed: u64,
+) {
+  var rng = random.new(seed)
+  mm = [0.001, 1.0, 100.0][rng.below(3)]
+  job = ModelJob.draw(mm, [2, 30, 100][rng.below(3)], edit rng)
+  (side, gap) = ((600.0 * mm).to_fixed(3), mm.to_fixed(3))
+  limits = ["", "bed={side}x{side}", "bed={side}x{side},gap={gap}"][rng.below(3)]
+  placed = batch_report(limits, [job.lines.join("\n")])
+  by_hand = batch_report(limits, [job.by_hand.join("\n")])
+  expect placed.exit_code == by_hand.exit_code
+  if placed.exit_code != 0 {
+    expect placed.stdout.lines()[1..].map(line => Text(line.trim()))
+      == job.expected_refusals(by_hand.stdout)
+    return
+  }
+
+  headings = ["Step", "Outline", "Operation", "Power", "Speed", "Passes", "Start", "Seconds"]
+  expect printed_rows(placed.stdout, headings) == printed_rows(by_hand.stdout, headings)
+  expect printed_rows(placed.stdout, ["Line"]).map(row => row[0])
+    == printed_rows(by_hand.stdout, ["Line"]).map(row => "{job.origin_of(row[0]).0}")
+  expect placed.stdout.lines().last_items(2) == by_hand.stdout.lines().last_items(2)
 }

@@ -39,7 +39,7 @@ pub fn Sketch.line(self, name: Str, options: Str, mm: F64 = 1.0) -> Text {
   }
 }
 
-fn Spot.word(self, mm: F64) -> Text { "{(@x * mm).to_fixed(3)},{(@y * mm).to_fixed(3)}" }
+pub fn Spot.word(self, mm: F64) -> Text { "{(@x * mm).to_fixed(3)},{(@y * mm).to_fixed(3)}" }
 
 fn Spot.distance(self, other: Spot) -> F64 { (@x - other.x).hypot(@y - other.y) }
 
@@ -185,13 +185,19 @@ pub fn Sketch.varied(self, edit rng: Rng) -> Sketch {
   if is_simple(corners) { :polygon(corners) } else { self }
 }
 
-pub fn Sketch.moved(self, by: Spot) -> Sketch {
+fn Sketch.mapped(self, move: fn(Spot) -> Spot) -> Sketch {
   match self {
-    :circle(center, radius) => :circle(center.plus(by), radius)
-    :rect(a, b) => :rect(a.plus(by), b.plus(by))
-    :polygon(corners) => :polygon(corners.map(corner => corner.plus(by)))
+    :circle(center, radius) => :circle(move(center), radius)
+    :rect(a, b) => :rect(move(a), move(b))
+    :polygon(corners) => :polygon(corners.map(corner => move(corner)))
   }
 }
+
+pub fn Sketch.moved(self, by: Spot) -> Sketch { @mapped(spot => spot.plus(by)) }
+
+pub fn Sketch.mirrored(self) -> Sketch { @mapped(spot => Spot { x: -spot.x, y: spot.y }) }
+
+pub fn Sketch.turned(self) -> Sketch { @mapped(spot => Spot { x: -spot.y, y: spot.x }) }
 
 fn Spot.plus(self, other: Spot) -> Spot { Spot { x: @x + other.x, y: @y + other.y } }
 
