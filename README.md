@@ -58,6 +58,61 @@ rectangle counts as its four corners. Marks may overlap, and one shape may have 
 
     line 3: the score b repeats the score a on line 2
 
+## Making a batch
+
+Draw a part once, between `part NAME` and `end`, and place copies of it below that. This is
+examples/coasters.job:
+
+    # Four coasters, in two rows.
+    material plywood-3mm
+
+    part coaster
+      circle  edge  45,45 45     op=cut
+      rect    logo  30,35 60,55  op=engrave
+    end
+
+    place coaster 5,5 copies=4,across=2,step=95x95
+
+Each outline of each copy is a step, with the line where it's drawn:
+
+    tmp/lasercheck examples/shop.card examples/coasters.job
+
+    Material: plywood-3mm
+
+    Step  Outline          Line  Operation  Power  Speed  Passes  Start    Seconds
+       1  coaster[1].logo     6  engrave       25    300       1  35,40       20.0
+       2  coaster[3].logo     6  engrave       25    300       1  35,135      20.0
+       3  coaster[3].edge     5  cut           70     12       1  95,145      23.6
+       4  coaster[4].logo     6  engrave       25    300       1  130,135     20.0
+       5  coaster[1].edge     5  cut           70     12       1  95,50       23.6
+       6  coaster[2].logo     6  engrave       25    300       1  130,40      20.0
+       7  coaster[2].edge     5  cut           70     12       1  190,50      23.6
+       8  coaster[4].edge     5  cut           70     12       1  190,145     23.6
+
+    Travel: 529.5 mm in 2.6 s
+    Estimated time: 2 min 57 s
+
+`place NAME X,Y` puts the part's 0,0 at X,Y. Its options are written like an outline's.
+
+| Option | Value | If it's left out |
+|-|-|-|
+| `copies` | a whole number from 1 | 1 |
+| `across` | how many copies make a row | one row |
+| `step` | `DXxDY`: to the next copy in a row, and to the next row | refused, for several copies |
+| `mirror` | `yes` takes the part's x,y to -x,y | `no` |
+| `turn` | 0, 90, 180 or 270 about its 0,0, after mirroring. 90 takes x,y to -y,x | 0 |
+
+A step may be zero or negative, and neither turning nor mirroring changes it. Each part's copies are
+numbered row by row, going on through its place lines. A job may have several parts, and ordinary
+outlines too, and its copies may have 10,000 outlines in all. A part needs a name of its own with no
+"=" or "," in it, an outline, an `end` and a place line. It can't hold a part or place line.
+
+A fault in an outline's shape, options or settings is reported once, on its own line. The bed,
+clashes, the gap and repeats are judged on the copies, as if they were written out on their place
+line, which gets only the first such refusal.
+
+    line 6: the cut coaster[2].edge crosses or touches the cut coaster[1].edge on line 6
+
 ## Writing a card
 
     machine travel=200,spacing=0.1
@@ -143,3 +198,5 @@ would stop with 101 and print no order.
 
 A job of 10,000 outlines takes about a second, and one of 50,000 about half a minute. A map of 200
 nested contours, with 2,000 corners each, takes about a second. A bed and a gap add little.
+Copies take about the time and memory of the same outlines written out, so a short file can be a large
+job: 10,000 copies of a polygon with 2,000 corners take 7 seconds and 2.7 GB.

@@ -24,6 +24,9 @@ examples=$(dirname "$0")/../examples
 expect_exit 0 "$PROGRAM" "$examples/shop.card" "$examples/tag.job"
 diff "$examples/tag.out" out
 
+expect_exit 0 "$PROGRAM" "$examples/shop.card" "$examples/coasters.job"
+diff "$examples/coasters.out" out
+
 expect_exit 1 "$PROGRAM" "$examples/shop.card" "$examples/slips.job"
 expect_text out 'line 4: unknown option "pases"'
 
