@@ -1,5 +1,5 @@
 // How a copy lies, compared with the part as it's drawn.
-import ./geometry { Point, max_coordinate }
+import ./geometry { Point, Segment, max_coordinate, squared_distance }
 import ./problems { Problem }
 
 pub table Turn   | degrees: Int {
@@ -13,8 +13,40 @@ pub table Turn   | degrees: Int {
 // may be farther out than any point of a job.
 pub data Motion { is_mirrored: Bool, turn: Turn, x: Int, y: Int }
 
+// Each 90 degrees takes x,y to -y,x.
+spec fn turned(x: Int, y: Int, degrees: Int) -> (Int, Int) {
+  decreases degrees
+
+  if degrees < 90 { (x, y) } else { turned(-y, x, degrees - 90) }
+}
+
+spec fn Motion.image_of(self, point: Point) -> (Int, Int) {
+  (x, y) = turned(if @is_mirrored { -point.x } else { point.x }, point.y, @turn.degrees)
+  (@x + x, @y + y)
+}
+
+pub spec fn Motion.takes(self, from: Point, to: Point) -> Bool { @image_of(from) == (to.x, to.y) }
+
+// No copy is stretched or skewed: any two of its points are as far apart as they're drawn.
+pub proof fn keeps_distances(motion: Motion, drawn: Segment, placed: Segment) {
+  require motion.takes(drawn.from, placed.from), motion.takes(drawn.to, placed.to)
+  claim squared_distance(placed.from, placed.to) == squared_distance(drawn.from, drawn.to)
+
+  spec width = drawn.to.x - drawn.from.x
+  spec height = drawn.to.y - drawn.from.y
+  spec across = placed.to.x - placed.from.x
+  spec up = placed.to.y - placed.from.y
+  prove (across.abs() == width.abs() and up.abs() == height.abs())
+    or (across.abs() == height.abs() and up.abs() == width.abs())
+  prove across * across + up * up == width * width + height * height
+}
+
 // Moves a corner or a center, which has to stay where it could have been written by hand.
 pub fn Motion.apply(self, point: Point) -> Point {
+  claim succeeds
+    == (@image_of(point).0.abs() <= max_coordinate and @image_of(point).1.abs() <= max_coordinate)
+  claim if succeeds { @takes(point, result) }
+
   sideways = if @is_mirrored { -point.x } else { point.x }
   (x, y) = match @turn {
     :upright => (@x + sideways, @y + point.y)

@@ -1,9 +1,10 @@
 // What a place line asks for.
 import ./geometry { Point }
 import ./motions { Motion, Turn }
-import ./options
+import ./options { is_well_formed, value_in }
 import ./problems { Problem }
-import ./requests { read_length, read_point }
+import ./requests { read_length, read_point, spells_point }
+import ./settings { Quantity, spells }
 
 pub type Count = Int where it >= 1
 
@@ -19,12 +20,46 @@ pub data Placement {
 
 const option_names: List<Text> = ["copies", "across", "step", "mirror", "turn"]
 
+// Whether the words ask for just this, with no unknown or repeated option.
+pub spec fn Placement.is_written_as(self, words: [Text]) -> Bool {
+  list = words.get(1) else ""
+  1 <= words.size <= 2
+    and spells_point(words[0], @origin)
+    and is_well_formed(list, option_names)
+    and number_in(list, "copies", 1) == @copies
+    and number_in(list, "across", @copies) == @across
+    and number_in(list, "turn", 0) == @turn.degrees
+    and (value_in(list, "mirror") else "no") == (if @is_mirrored { "yes" } else { "no" })
+    and if value_in(list, "step") is some(step) { spells_step(step, @step) } else { @copies == 1 }
+}
+
+spec fn number_in(list: [u8], name: [u8], default: Int) -> Int? {
+  text = value_in(list, name) else return default
+  parsed_int(text)
+}
+
+spec fn spells_step(text: [u8], step: Point) -> Bool {
+  text.cut('x') is (x, some(y))
+    and spells(x, Quantity.units(step.x))
+    and spells(y, Quantity.units(step.y))
+}
+
+// Whether the motion is that of the copy in this row and column, both counted from 0.
+pub spec fn Placement.gives(self, motion: Motion, row: Int, column: Int) -> Bool {
+  motion.is_mirrored == @is_mirrored
+    and motion.turn == @turn
+    and motion.x == @origin.x + column * @step.x
+    and motion.y == @origin.y + row * @step.y
+}
+
 pub fn usage() -> Problem {
   Problem { message: "expected place NAME X,Y, and then any options" }
 }
 
 // Reads the words that follow the part's name.
 pub fn read(words: [Text]) -> Placement {
+  claim if succeeds { result.is_written_as(words) }
+
   if words.is_empty() or words[0].has('=') { fail usage() }
   if words.size > 2 { fail options.misplaced() }
   origin = read_point(words[0])
@@ -72,6 +107,8 @@ fn read_turn(text: Str) -> Turn {
 
 // Copies are counted from 0 here, row by row.
 pub fn Placement.motion(self, index: Size) -> Motion {
+  claim @gives(result, index / @across, index % @across)
+
   (row, column) = (index / @across, index % @across)
   Motion {
     is_mirrored: @is_mirrored,

@@ -61,7 +61,7 @@ spec fn describes(kind: [u8], numbers: [Text], shape: Shape) -> Bool {
   }
 }
 
-spec fn spells_point(word: [u8], point: Point) -> Bool {
+pub spec fn spells_point(word: [u8], point: Point) -> Bool {
   word.cut(',') is (x, some(y))
     and spells(x, Quantity.units(point.x))
     and spells(y, Quantity.units(point.y))

@@ -72,6 +72,20 @@ pub spec fn Shape.is_rectangle(self, a: Point, b: Point) -> Bool {
   @joins([a, Point { ..a, x: b.x }, b, Point { ..a, y: b.y }])
 }
 
+// Whether it has the other's radius and center, or its corners in order, as the motion moves them.
+pub spec fn Shape.is_copy_of(self, drawn: Shape, motion: Motion) -> Bool {
+  match drawn.form {
+    :circle(circle) => @form is :circle(placed)
+      and placed.radius == circle.radius
+      and motion.takes(circle.center, placed.center)
+    :polygon(edges) => any corners: List<Point> {
+      @joins(corners)
+        and corners.size == edges.size
+        and every i, corner in corners { motion.takes(edges[i].from, corner) }
+    }
+  }
+}
+
 // Whether they're the same circle, or go round the same corners, from any of them and either way.
 pub spec fn Shape.is_same_as(self, other: Shape) -> Bool {
   match (@form, other.form) {
@@ -154,6 +168,8 @@ pub fn Shape.polygon(corners: [Point]) -> Shape {
 
 // A copy is made from its center or its corners, just as if they had been written out.
 pub fn Shape.moved(self, motion: Motion) -> Shape {
+  claim if succeeds { result.is_copy_of(self, motion) }
+
   match @form {
     :circle(circle) => Shape.circle(Circle { ..circle, center: motion.apply(circle.center) })
     :polygon(edges) => Shape.polygon(edges.map(edge => motion.apply(edge.from)))
