@@ -47,9 +47,7 @@ pub fn read(text: Str) -> Job {
 }
 
 fn read_listing(written: [Statement]) -> Listing {
-  proved require every j in 0..written.size {
-    every i in 0..j { written[i].line < written[j].line }
-  }
+  proved require statements.are_in_order(written)
 
   // No statement is passed over in silence.
   claim result.requests.size + result.refusals.size + (if result.material is none { 0 } else { 1 })

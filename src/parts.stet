@@ -18,14 +18,72 @@ pub data Layout {
   refusals: List<Refusal> = [],
 }
 
+// Whether no end line comes between the two lines.
+spec fn has_no_end(written: [Statement], above: Int, below: Int) -> Bool {
+  every statement in written {
+    if above < statement.line < below { not statement.begins_with("end") }
+  }
+}
+
+pub spec fn is_within_part(line: Int, written: [Statement]) -> Bool {
+  any heading in written {
+    heading.begins_with("part") and heading.line < line and has_no_end(written, heading.line, line)
+  }
+}
+
+// Whether the part runs from a part line with this name to the next end.
+pub spec fn Part.is_written_in(self, written: [Statement], name: Text) -> Bool {
+  @line < @end
+    and (any heading in written { heading.line == @line and heading.words == ["part", name] })
+    and (any last in written { last.line == @end and last.begins_with("end") })
+    and has_no_end(written, @line, @end)
+}
+
+pub spec fn places(statement: Statement, name: Text) -> Bool {
+  statement.words is ["place", placed, ..] and placed == name
+}
+
+// Whether the line is in a part that has a place line, or is that part's end.
+pub spec fn Layout.has_placed_part_at(self, line: Int, written: [Statement]) -> Bool {
+  any name, part in @parts {
+    part.line < line <= part.end and any statement in written { places(statement, name) }
+  }
+}
+
 pub fn keyword_of(statement: Statement) -> Keyword? {
   Keyword.from_name(try statement.words.first())
 }
 
 pub fn find(written: [Statement]) -> Layout {
+  proved require statements.are_in_order(written)
+  claim every name, part in result.parts { part.is_written_in(written, name) }
+  claim every statement in written {
+    result.inner_lines.has(statement.line) == is_within_part(statement.line, written)
+  }
+
+  // No part is forgotten, whether for its name, its end or the lack of a place line.
+  claim if result.refusals.is_empty() {
+    every line in result.inner_lines { result.has_placed_part_at(line, written) }
+  }
+
   placed = Set.of(written.filter_map(placed_name))
   var layout = Layout {}, is_open = false
   for at, statement in written {
+    invariant every name, part in layout.parts { part.is_written_in(written, name) }
+    invariant if at < written.size { is_open == is_within_part(written[at].line, written) }
+    invariant every line in layout.inner_lines { at > 0 and line <= written[at - 1].line }
+    invariant every earlier in written[..at] {
+      layout.inner_lines.has(earlier.line) == is_within_part(earlier.line, written)
+    }
+
+    invariant if layout.refusals.is_empty() {
+      every line in layout.inner_lines { layout.has_placed_part_at(line, written) }
+    }
+
+    invariant if layout.refusals.is_empty() and is_open and at < written.size {
+      layout.has_placed_part_at(written[at].line, written)
+    }
+
     if is_open { layout.inner_lines.add(statement.line) }
     if keyword_of(statement) == :part {
       layout.begin(statement, written[at + 1..], is_open, placed) catch problem {

@@ -2,6 +2,14 @@
 
 pub data Statement { line: Int, words: List<Text> }
 
+pub spec fn Statement.begins_with(self, word: [u8]) -> Bool { @words.first() == word }
+
+pub spec fn are_in_order(written: [Statement]) -> Bool {
+  every j in 0..written.size {
+    every i in 0..j { written[i].line < written[j].line }
+  }
+}
+
 // A comment begins with a word that starts with "#".
 spec fn words_of(line: [u8]) -> List<List<u8>> {
   words = line.word_list()
