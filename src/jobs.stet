@@ -36,7 +36,7 @@ pub fn read(text: Str) -> Job {
   placed = batches.place_all(written, layout, drawn)
   var running = take listing.requests
   running.retain(request => not layout.inner_lines.has(request.line))
-  running.append(take placed.copies)
+  for batch in take placed.batches { running.append(take batch.outlines) }
   running.sort_by(request => request.standing_line())
   Job {
     material: listing.material,
