@@ -1,9 +1,11 @@
 // Makes the copies that a job's place lines ask for.
+part proofs/batches
+
 import ./motions { Motion }
 import ./parts { Layout, Part, keyword_of }
 import ./placements { Placement }
 import ./problems { Problem, Refusal }
-import ./requests { Request }
+import ./requests { Request, has_line }
 import ./statements { Statement }
 
 const max_outlines = 10_000  // In all of a job's copies.

@@ -1,8 +1,8 @@
 // A job as its member wrote it, before it's checked against the card.
-import ./batches
-import ./parts { keyword_of }
+import ./batches { Batch, Placed }
+import ./parts { is_within_part, keyword_of }
 import ./problems { Problem, Refusal }
-import ./requests { Request }
+import ./requests { Request, has_line }
 import ./statements { Statement }
 
 pub data MaterialLine { line: Int, name: Text }
@@ -29,21 +29,100 @@ fn is_about_parts(statement: Statement) -> Bool {
 
 // Goes on past a faulty line, so that the member sees them all at once.
 pub fn read(text: Str) -> Job {
+  // No outline is left out in silence.
+  claim if result.refusals.is_empty() {
+    every statement in statements.split(text) {
+      statement.words.first() is some("material" | "part" | "end" | "place")
+        or has_line(result.requests, statement.line)
+    }
+  }
+
+  // The job has the text's material and outlines, and those within a part are only drawn.
+  claim any read_listing(lines) returned listed {
+    lines == statements.split(text)
+      and result.material == listed.material
+      and result.drawn == listed.requests.filter(request => is_within_part(request.line, lines))
+      and listed.refusals.is_prefix_of(result.refusals)
+  }
+
+  // What runs is each of the other outlines and each outline of each batch, once.
+  claim any read_listing(lines) returned listed {
+    any batches.place_all(place_lines, found, copied) returned made {
+      place_lines == lines
+        and identical(found, parts.find(lines))
+        and copied == result.drawn
+        and result.refusals == listed.refusals + found.refusals + made.refusals
+        and is_permutation(
+          result.requests,
+          listed.requests.filter(request => not is_within_part(request.line, lines))
+            + made.batches.flat_map(batch => batch.outlines),
+        )
+    }
+  }
+
   written = statements.split(text)
   layout = parts.find(written)
-  var listing = read_listing(written)
-  drawn = listing.requests.filter(request => layout.inner_lines.has(request.line))
-  placed = batches.place_all(written, layout, drawn)
-  var running = take listing.requests
-  running.retain(request => not layout.inner_lines.has(request.line))
-  for batch in take placed.batches { running.append(take batch.outlines) }
-  running.sort_by(request => request.standing_line())
-  Job {
-    material: listing.material,
-    requests: running,
-    drawn,
-    refusals: listing.refusals + layout.refusals + placed.refusals,
+  Listing { material, requests: outlines, refusals: unread } = read_listing(written)
+  prove every outline in outlines {
+    layout.inner_lines.has(outline.line) == is_within_part(outline.line, written)
   }
+
+  drawn = outlines.filter(request => layout.inner_lines.has(request.line))
+  prove drawn == outlines.filter(request => is_within_part(request.line, written))
+  Placed { batches: made, refusals: unplaced } = batches.place_all(written, layout, drawn)
+  spec is_sound = unread.is_empty() and layout.refusals.is_empty() and unplaced.is_empty()
+  prove every outline in drawn {
+    if is_sound {
+      any batch in made { has_line(batch.outlines, outline.line) }
+    }
+  } by {
+    prove layout.has_placed_part_at(outline.line, written)
+    batches.drawn_outline_is_copied(outline, written, layout, drawn, made)
+  }
+
+  spec all = outlines
+  var ordinary = outlines
+  ordinary.retain(request => not layout.inner_lines.has(request.line))
+  prove ordinary == all.filter(request => not is_within_part(request.line, written))
+  prove every outline in all { drawn.has(outline) or has_line(ordinary, outline.line) }
+  running = merged(ordinary, made)
+  prove every outline in drawn {
+    if is_sound { has_line(running, outline.line) }
+  }
+
+  prove every outline in all {
+    if is_sound { has_line(running, outline.line) }
+  }
+
+  prove if is_sound {
+    every statement in written {
+      is_about_parts(statement)
+        or statement.begins_with("material")
+        or has_line(all, statement.line)
+    }
+  }
+
+  Job { material, requests: running, drawn, refusals: unread + layout.refusals + unplaced }
+}
+
+// Puts each batch's outlines among the ordinary ones, at its place line.
+fn merged(take ordinary: List<Request>, take placed: List<Batch>) -> List<Request> {
+  claim is_permutation(result, old ordinary + (old placed).flat_map(batch => batch.outlines))
+  claim every line: Int {
+    if has_line(old ordinary, line) or any batch in old placed { has_line(batch.outlines, line) } {
+      has_line(result, line)
+    }
+  }
+
+  var all = ordinary
+  for at, batch in take placed {
+    invariant all == old ordinary + (old placed)[..at].flat_map(each => each.outlines)
+
+    all.append(take batch.outlines)
+  }
+
+  all.sort_by(request => request.standing_line())
+  all
 }
 
 fn read_listing(written: [Statement]) -> Listing {

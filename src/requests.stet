@@ -37,6 +37,11 @@ pub spec fn Request.is_written_as(self, statement: Statement) -> Bool {
     and @choices.are_written_in(list)
 }
 
+// Whether any of them is the outline that's drawn on this line, or a copy of it.
+pub spec fn has_line(requests: [Request], line: Int) -> Bool {
+  any request in requests { request.line == line }
+}
+
 spec fn describes(kind: [u8], numbers: [Text], shape: Shape) -> Bool {
   if kind == "circle" {
     return numbers is [center, radius] and any circle: Circle {
