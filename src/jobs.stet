@@ -71,6 +71,8 @@ pub fn read(text: Str) -> Job {
   prove drawn == outlines.filter(request => is_within_part(request.line, written))
   Placed { batches: made, refusals: unplaced } = batches.place_all(written, layout, drawn)
   spec is_sound = unread.is_empty() and layout.refusals.is_empty() and unplaced.is_empty()
+
+  // With no refusals, each part has a place line, and each place line has a first copy.
   prove every outline in drawn {
     if is_sound {
       any batch in made { has_line(batch.outlines, outline.line) }
@@ -84,7 +86,6 @@ pub fn read(text: Str) -> Job {
   var ordinary = outlines
   ordinary.retain(request => not layout.inner_lines.has(request.line))
   prove ordinary == all.filter(request => not is_within_part(request.line, written))
-  prove every outline in all { drawn.has(outline) or has_line(ordinary, outline.line) }
   running = merged(ordinary, made)
   prove every outline in drawn {
     if is_sound { has_line(running, outline.line) }

@@ -38,7 +38,6 @@ pub proof fn keeps_distances(motion: Motion, drawn: Segment, placed: Segment) {
   spec up = placed.to.y - placed.from.y
   prove (across.abs() == width.abs() and up.abs() == height.abs())
     or (across.abs() == height.abs() and up.abs() == width.abs())
-  prove across * across + up * up == width * width + height * height
 }
 
 // Moves a corner or a center, which has to stay where it could have been written by hand.

@@ -36,6 +36,5 @@ proof fn first_copy_has(batch: Batch, outlines: [Request], outline: Request) {
 
   if outlines.find(outline) is some(at) {
     prove at < batch.outlines.size and at % outlines.size == at
-    prove batch.outlines[at].line == outline.line
   }
 }

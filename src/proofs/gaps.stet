@@ -60,6 +60,8 @@ proof fn grows_from_line(x: Int, y: Int, dx: Int, dy: Int, area: Int, scale: Int
 
   // A squared distance is a part across the line, and a part along it.
   along = x * dx + y * dy
+
+  // This is Lagrange's identity.
   prove squared * length == (x * dy - y * dx) * (x * dy - y * dx) + along * along
   prove along * along >= 0
   prove squared * length < scale * scale * limit * length
@@ -236,7 +238,7 @@ proof fn enters_ring(
 
   // Each point is within its own bounds, so those are near too.
   circle_is_in_bounds(circle, p)
-  segment_is_in_bounds(segment, q, steps)
+  segment_is_in_bounds(segment, q, steps)  // Likewise for the segment.
   bounds_are_near(circle.bounds(), segment.bounds(), p, q, gap)
 
   (center, radius, scale) = (circle.center, circle.radius, p.scale)

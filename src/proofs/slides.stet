@@ -64,9 +64,9 @@ proof fn near_places_are_found(a: Segment, b: Segment, places: Places, gap: Leng
 
   // Neither quick test rules the segments out.
   segment_is_in_bounds(a, p, places.first)
-  segment_is_in_bounds(b, q, places.second)
+  segment_is_in_bounds(b, q, places.second)  // Likewise for b.
   bounds_are_near(a.bounds(), b.bounds(), p, q, gap)
-  nears_line_at(a, b, places, gap)
+  nears_line_at(a, b, places, gap)  // The next step mirrors this one.
   nears_line_at(b, a, Places { ..places, first: places.second, second: places.first }, gap)
   meets_or_has_near_end(a, b, places, gap)
 }
