@@ -24,6 +24,8 @@ spec fn MaterialLine.is_written_as(self, statement: Statement) -> Bool {
 }
 
 fn is_about_parts(statement: Statement) -> Bool {
+  claim result == (statement.words.first() is some("part" | "end" | "place"))
+
   keyword_of(statement) is some(:part | :end | :place)
 }
 
