@@ -146,21 +146,29 @@ faulty. Other comments end nothing, so a single operation can be commented out.
 - Marks that share only part of a line, or that trace one line with different corners.
 - A narrow gap within one polygon.
 - A job file that was cut short.
+- An outline that's meant for a part, but is written after its `end`. It runs once, where it's drawn.
 
 ## How sure it is
 
 **Proved**
 - *The job.* Each outline has the name, shape, operation, power, speed and passes that are written on
-  its own line. Every line with words on it becomes an outline, the material or a refusal, and none
-  becomes two outlines. A line with an unknown, repeated or valueless option, or a value that can't
-  be read, is refused.
+  its own line. Every line with words on it, but for part, end and place lines, becomes an outline,
+  the material or a refusal, and none becomes two outlines. A line with an unknown, repeated or
+  valueless option, or a value that can't be read, is refused.
+- *Parts.* What runs is each outline that's outside the parts, and each outline of each copy, once.
+  Unless the job is refused, every outline that's drawn runs, either itself or in a copy.
+- *Copies.* A place line is refused, or makes just as many copies as it says, of the part above it
+  with that name. Each has the part's outlines, with their lines, operations and settings, and with
+  their corners and centers mirrored, turned and moved as the line says. That changes no distance
+  or radius. Copies are named and numbered as above, and a place line that makes none uses no numbers.
+  All that follows holds for copies as it does for other outlines.
 - *The card.* Its materials are just those that it lists. Each operation's limits and defaults are
   those written under that material, and no such line is passed over or overruled. No operation
   comes after a line that was found to end its material.
 - *Approval.* A job is approved exactly when it has outlines, no line was faulty, its material is
-  listed, the card allows every outline's operation and settings, and no outline was found to leave
-  the bed, to be a cut that meets or is too near another, or to repeat a mark. Each outline keeps the
-  settings that it asked for, and a default fills only what was left out.
+  listed, the card allows every outline's operation and settings, and no outline that would run was
+  found to leave the bed, to be a cut that meets or is too near another, or to repeat a mark. Each
+  outline keeps the settings that it asked for, and a default fills only what was left out.
 - *The bed.* No approved outline leaves the bed that's written on the card's machine line.
 - *The gap.* No point of an approved cut is nearer to another cut than the gap that's written there,
   even between whole micrometers.
@@ -188,6 +196,10 @@ would stop with 101 and print no order.
   earlier line a refusal names. The same model judges these.
 - That a good line of a job or a card is accepted, and that a refusal names the right line. Generated
   cards and jobs are compared with a model, from their text to the printed rows.
+- That a job with parts gets the order, starts, times or refusals that it would if its copies were
+  written out by hand. Generated jobs are written both ways, and their reports are compared.
+- That each faulty part, end or place line is refused for its first fault, the limit of 10,000
+  outlines, and that a fault is reported once however many copies have it.
 - Which lines of a card end a material, and that a card has just one machine line.
 - That a missing name or a lost space never changes an outline's shape. The proofs take a line's
   second word as its name.
