@@ -1,8 +1,10 @@
 # Notes
 
 ## Open questions
-- Does a part that's only named by a place line above it, or by one within a part, count as never
-  placed? For now it doesn't, and just the place line is refused. The job is refused either way.
+- What should happen when `whole=yes` leaves no order that keeps rule 1? A later copy's mark may lie
+  on an earlier copy's piece, or another line's cut may have to run between two of a copy's cuts. For
+  now the job is refused, which keeps both rule 1 and rule 13. It could instead run safely with a
+  warning, and with those copies split up or out of turn.
 
 ## What must always hold
 1. Everything that I put on a piece is finished before that piece is cut free.
@@ -20,6 +22,8 @@
 11. Placing a part never gets anything approved, or cut free early, that wouldn't be if I wrote it
     out by hand.
 12. No outline that I draw is silently left out.
+13. If I stop a run after any step, at most one of the copies that I asked for whole is half made.
+14. Asking for whole copies never changes an outline's place, size or settings.
 
 ## Other rules
 - A mark that crosses or touches a cut runs before it, and so does an engraving that covers its piece.
@@ -53,6 +57,7 @@
   mark a different shape, but an extra corner along a side does.
 - A part runs from its part line to the next `end`, even if either line is refused. A part line within
   a part begins nothing. If two parts share a name, place lines copy the first.
+- A part that's named only by a refused place line isn't also reported as never placed.
 - The settings of a part's outlines are compared with the card even if the part has no copies.
 - Any line in a part but a material, part or place line is an outline line, even if it's faulty. It
   counts toward the 10,000 outlines, and the part's good outlines are still copied and judged.
@@ -60,3 +65,7 @@
   part is empty.
 - A place line's X,Y and step are lengths like any other. A later copy's 0,0 may lie beyond the allowed
   lengths, so long as its corners and centers don't.
+- Other work that lies on a whole copy's pieces runs before that copy begins.
+- Whether `whole=yes` leaves a safe order is judged only once a job has no other refusal. If it leaves
+  none, some copies and outlines wait for each other in a circle, and each place line with a whole
+  copy in such a circle is refused once. It may be enough to change one of them.
