@@ -1,13 +1,16 @@
-// Finds a short route through stops, some of which have to come before others.
+// Finds a short route through stops, some of which have to come before others, or stay together.
 import ./geometry { Point, squared_distance }
 
 // A change is only tried if it joins a stop to one of this many nearest ones.
 const neighbor_count = 10
 
-// `followers` has the indexes of the stops that have to come after this one.
-pub data Stop { point: Point, followers: List<Size> }
+// `followers` has the indexes of the stops that have to come after this one. No other stop comes
+// between those that share a `group`, which is the index of one of them.
+pub data Stop { point: Point, followers: List<Size>, group: Size? = none }
 
-// Returns the stops' indexes in order. No stop may follow itself, even through others.
+fn Stop.is_grouped_with(self, other: Stop) -> Bool { @group is not none and @group == other.group }
+
+// Returns the stops' indexes in order. No stop or group may follow itself, even through others.
 // The route is short, but not always the shortest.
 pub fn find(origin: Point, stops: [Stop]) -> List<Size> {
   var tour = Tour(origin, stops, nearest_first(origin, stops))
@@ -16,29 +19,43 @@ pub fn find(origin: Point, stops: [Stop]) -> List<Size> {
 }
 
 // Always goes to the nearest stop that's waiting for no other. A tie goes to the first in the list.
+// A group is begun only when it's waiting for no stop outside it, and is then finished.
 fn nearest_first(origin: Point, stops: [Stop]) -> List<Size> {
-  var waiting_for = List.filled(stops.size, 0)
+  var waiting_for = List.filled(stops.size, 0), group_waits = List.filled(stops.size, 0)
   for stop in stops {
-    for follower in stop.followers { waiting_for[follower] += 1 }
+    for follower in stop.followers {
+      waiting_for[follower] += 1
+      if stops[follower].group is some(group) and group != stop.group { group_waits[group] += 1 }
+    }
   }
 
-  var ready = List<Size>(), order = List<Size>(), here = origin
+  var ready = List<Size>(), order = List<Size>(), here = origin, begun: Size? = none
   for index, count in waiting_for {
     if count == 0 { ready.push(index) }
   }
 
-  while ready.find_min_by(index => (squared_distance(here, stops[index].point), index))
-      is some(at) {
+  while ready.find_min_by(index => {
+    stop = stops[index]
+    (rank(stop.group, begun, group_waits), squared_distance(here, stop.point), index)
+  }) is some(at) {
     next = ready.swap_remove(at)
     order.push(next)
     here = stops[next].point
+    begun = stops[next].group
     for follower in stops[next].followers {
       waiting_for[follower] -= 1
       if waiting_for[follower] == 0 { ready.push(follower) }
+      if stops[follower].group is some(group) and group != begun { group_waits[group] -= 1 }
     }
   }
 
   order
+}
+
+// The group that's begun comes before any nearer stop, and one that's still waiting comes last.
+fn rank(group: Size?, begun: Size?, group_waits: [Int]) -> Int {
+  own = group else return 1
+  if own == begun { 0 } else if group_waits[own] == 0 { 1 } else { 2 }
 }
 
 // A route that's being shortened. The origin is one more stop, which stays first in `order`.
@@ -113,9 +130,11 @@ fn Tour.swap_from(edit self, at: Size, neighbors: [List<Size>]) -> Bool {
   false
 }
 
-// Reverses start..end, if that's shorter and puts no stop after one of its followers.
+// Reverses start..end, if that's shorter, splits no group and puts no stop after a follower.
 fn Tour.try_reverse(edit self, start: Size, end: Size) -> Bool {
   if end - start < 2 { return false }
+  broken = @bond(start - 1, start) + @bond(end - 1, end)
+  if @bond(start - 1, end - 1) + @bond(start, end) < broken { return false }
   before = @leg(start - 1, start) + @leg(end - 1, end)
   after = @leg(start - 1, end - 1) + @leg(start, end)
   if after >= before or @has_follower(start, end, start, end) { return false }
@@ -126,6 +145,12 @@ fn Tour.try_reverse(edit self, start: Size, end: Size) -> Bool {
 
 // Swaps start..middle with middle..end, on the same conditions.
 fn Tour.try_swap(edit self, start: Size, middle: Size, end: Size) -> Bool {
+  broken = @bond(start - 1, start) + @bond(middle - 1, middle) + @bond(end - 1, end)
+  if broken > 0
+      and @bond(start - 1, middle) + @bond(end - 1, start) + @bond(middle - 1, end) < broken {
+    return false
+  }
+
   before = @leg(start - 1, start) + @leg(middle - 1, middle) + @leg(end - 1, end)
   after = @leg(start - 1, middle) + @leg(end - 1, start) + @leg(middle - 1, end)
   if after >= before or @has_follower(start, middle, middle, end) { return false }
@@ -140,6 +165,12 @@ fn Tour.try_swap(edit self, start: Size, middle: Size, end: Size) -> Bool {
 fn Tour.leg(self, from: Size, to: Size) -> Int {
   if to == @order.size { return 0 }
   squared_distance(@stops[@order[from]].point, @stops[@order[to]].point).isqrt()
+}
+
+// 1 if two positions have stops of one group, or else 0. A route has the most bonds along its legs
+// when each group is together, so a change splits a group just if it makes fewer than it breaks.
+fn Tour.bond(self, from: Size, to: Size) -> Int {
+  if to < @order.size and @stops[@order[from]].is_grouped_with(@stops[@order[to]]) { 1 } else { 0 }
 }
 
 // Whether a stop in start..end has a follower in low..high.

@@ -12,8 +12,16 @@ fn travel(stops: [Stop], order: [Size]) -> F64 {
   total
 }
 
+// Whether the route never comes back to a group that it has left.
+fn keeps_groups(stops: [Stop], order: [Size]) -> Bool {
+  var visited = order.map(index => stops[index].group)
+  visited.dedup()
+  visited.all(group => group is none or visited.count(each => each == group) == 1)
+}
+
 // Tries every allowed way to finish the route.
 fn least_travel(stops: [Stop], done: [Size]) -> F64 {
+  if not keeps_groups(stops, done) { return F64.infinity() }
   if done.size == stops.size { return travel(stops, done) }
   var best = F64.infinity()
   for next in 0..stops.size {
@@ -72,4 +80,54 @@ test "small routes are within 1% of the shortest on average, and never worse tha
 test "a large route is a tenth shorter than nearest first" {
   stops = scattered(500, 1, 500_000)
   expect travel(stops, find(origin, stops)) < 0.9 * travel(stops, nearest_first(origin, stops))
+}
+
+// Groups most of the stops. Each group is a stretch of the list, so there's still no cycle.
+fn grouped(take stops: List<Stop>, seed: u64) -> List<Stop> {
+  var rng = random.new(~seed), group: Size? = 0
+  for index in 0..stops.size {
+    if rng.below(3) == 0 {
+      group = if rng.below(3) == 0 { none } else { index }
+    }
+
+    stops[index].group = group
+  }
+
+  stops
+}
+
+test "a group isn't begun until it can be finished, and isn't left for a nearer stop" {
+  stops = [
+    Stop { point: Point { x: 1, y: 0 }, followers: [], group: 0 },
+    Stop { point: Point { x: 90, y: 0 }, followers: [], group: 0 },
+    Stop { point: Point { x: 3, y: 0 }, followers: [1] },
+    Stop { point: Point { x: 9, y: 0 }, followers: [] },
+  ]
+
+  expect nearest_first(origin, stops) == [2, 0, 1, 3]
+  expect find(origin, stops)[2..] == [0, 1]
+}
+
+test "a route keeps each group together, and each stop before its followers" (
+  count: u8,
+  seed: u64,
+  is_narrow: Bool,
+) {
+  stops = grouped(scattered(count % 60, seed, if is_narrow { 3 } else { 500_000 }), seed)
+  order = find(origin, stops)
+  expect order.sorted() == List.filled_by(stops.size, i => Size(i)) and keeps_groups(stops, order)
+  for at, index in order {
+    expect stops[index].followers.all(follower => order[at + 1..].has(follower))
+  }
+}
+
+test "small routes with groups are within 1% of the shortest on average" {
+  var found = 0.0, shortest = 0.0
+  for seed in 0..100 {
+    stops = grouped(scattered(7, u64(seed), 500_000), u64(seed))
+    found += travel(stops, find(origin, stops))
+    shortest += least_travel(stops, [])
+  }
+
+  expect shortest <= found <= shortest * 1.01
 }
