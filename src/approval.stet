@@ -3,11 +3,19 @@ import ./cards { Bed, Card, Machine, Material }
 import ./geometry { Length, Point }
 import ./jobs { Job }
 import ./problems { Problem, Refusal }
-import ./requests { Request }
+import ./requests { Request, WholeCopy }
 import ./settings { Operation, Settings, show_length }
 import ./shapes { Form, Shape, parts_are_near, parts_meet }
 
-pub data Outline { line: Int, name: Text, shape: Shape, operation: Operation, settings: Settings }
+pub data Outline {
+  line: Int,
+  name: Text,
+  shape: Shape,
+  operation: Operation,
+  settings: Settings,
+  whole_copy: WholeCopy?,
+}
+
 pub data Approved { material: Text, outlines: List<Outline> }
 pub data Refused { refusals: List<Refusal> }
 
@@ -24,6 +32,7 @@ spec fn fulfills(outline: Outline, request: Request, material: Material) -> Bool
     and outline.name == request.name
     and outline.shape == request.shape
     and outline.operation == request.operation
+    and outline.whole_copy == request.whole_copy
     and material.recipes.get(outline.operation) is some(recipe)
     and recipe.allows(outline.settings)
     and recipe.honors(request.choices, outline.settings)
@@ -180,11 +189,11 @@ fn settle(request: Request, material: Material) -> Outline {
   claim succeeds == is_allowed(request, material)
   claim if succeeds { fulfills(result, request, material) }
 
-  Request { line, name, shape, operation, choices, .. } = request
+  Request { line, name, shape, operation, choices, whole_copy, .. } = request
   recipe = material.recipes.get(operation)
     else fail Problem { message: "the card doesn't allow op={operation.name} on this material" }
 
-  Outline { line, name, shape, operation, settings: recipe.settle(choices) }
+  Outline { line, name, shape, operation, settings: recipe.settle(choices), whole_copy }
 }
 
 // The refusals for the bed, clashes, the gap and repeats. A place line gets only its first.

@@ -5,7 +5,7 @@ import ./motions { Motion }
 import ./parts { Layout, Part, keyword_of }
 import ./placements { Placement }
 import ./problems { Problem, Refusal }
-import ./requests { Request, has_line }
+import ./requests { Request, WholeCopy, has_line }
 import ./statements { Statement }
 
 const max_outlines = 10_000  // In all of a job's copies.
@@ -37,6 +37,10 @@ spec fn Batch.has_as_copy(self, request: Request, drawn: Request, index: Int) ->
   request.line == drawn.line
     and request.place_line == @line
     and request.name == "{@part_name}[{@earlier + index + 1}].{drawn.name}"
+    and (request.whole_copy is not none) == @placement.is_whole
+    and (if request.whole_copy is some(whole) {
+      whole.place_line == @line and whole.number == @earlier + index + 1
+    })
     and request.operation == drawn.operation
     and request.choices == drawn.choices
     and any motion: Motion {
@@ -158,10 +162,12 @@ fn Batch.copies_of(self, outlines: [Request]) -> List<Request> {
 fn Batch.copy_of(self, outline: Request, index: Size) -> Request {
   claim if succeeds { @has_as_copy(result, outline, index) }
 
+  number = @earlier + index + 1
   Request {
     ..outline,
-    name: "{@part_name}[{@earlier + index + 1}].{outline.name}",
+    name: "{@part_name}[{number}].{outline.name}",
     shape: outline.shape.moved(@placement.motion(index)),
     place_line: @line,
+    whole_copy: if @placement.is_whole { WholeCopy { place_line: @line, number } } else { none },
   }
 }

@@ -526,12 +526,168 @@ test "each faulty place line is refused, and uses no numbers" {
   ])
     == refused([
       `line 4: unknown option "pases" (the options are op, power, speed, passes)`,
-      `line 6: unknown option "copys" (the options are copies, across, step, mirror, turn)`,
+      `line 6: unknown option "copys" (the options are copies, across, step, mirror, turn, whole)`,
       "line 7: turn is given more than once",
       "line 8: step isn't given, and several copies need it",
       "line 9: the job's copies would have more than 10000 outlines",
       "line 10: there's no part tga above this line",
       "line 11: tag[1].edge goes beyond the bed of 600 x 400 mm",
+    ])
+}
+
+test "whole copies are finished one at a time" {
+  expect batch_report("", [
+    "part coaster",
+    "  circle edge 45,45 45 op=cut",
+    "  rect logo 30,35 60,55 op=engrave",
+    "end",
+    "place coaster 5,5 copies=4,across=2,step=95x95,whole=yes",
+  ])
+    == approved([
+      "Step  Outline          Line  Operation  Power  Speed  Passes  Start    Seconds",
+      "   1  coaster[1].logo     4  engrave       25    300       1  35,40       20.0",
+      "   2  coaster[1].edge     3  cut           70     12       1  95,50       23.6",
+      "   3  coaster[2].logo     4  engrave       25    300       1  130,40      20.0",
+      "   4  coaster[2].edge     3  cut           70     12       1  190,50      23.6",
+      "   5  coaster[3].logo     4  engrave       25    300       1  35,135      20.0",
+      "   6  coaster[3].edge     3  cut           70     12       1  95,145      23.6",
+      "   7  coaster[4].logo     4  engrave       25    300       1  130,135     20.0",
+      "   8  coaster[4].edge     3  cut           70     12       1  190,145     23.6",
+      "",
+      "Travel: 546.0 mm in 2.7 s",
+      "Estimated time: 2 min 57 s",
+    ])
+}
+
+test "whole copies run in the order of their numbers, though the last is nearest" {
+  expect batch_report("", [
+    "part tag",
+    "  rect edge 0,0 30,20 op=cut,power=80,passes=2",
+    "  circle hole 5,5 2 op=cut",
+    "end",
+    "place tag 210,10 whole=yes,copies=3,step=-100x0",
+  ])
+    == approved([
+      "Step  Outline      Line  Operation  Power  Speed  Passes  Start   Seconds",
+      "   1  tag[1].hole     4  cut           70     12       1  217,15      1.0",
+      "   2  tag[1].edge     3  cut           80     12       2  210,10     16.7",
+      "   3  tag[2].hole     4  cut           70     12       1  117,15      1.0",
+      "   4  tag[2].edge     3  cut           80     12       2  110,10     16.7",
+      "   5  tag[3].hole     4  cut           70     12       1  17,15       1.0",
+      "   6  tag[3].edge     3  cut           80     12       2  10,10      16.7",
+      "",
+      "Travel: 429.6 mm in 2.1 s",
+      "Estimated time: 55 s",
+    ])
+}
+
+test "with whole=no, the nearest copy runs first" {
+  expect batch_report("", [
+    "part tag",
+    "  rect edge 0,0 30,20 op=cut,power=80,passes=2",
+    "  circle hole 5,5 2 op=cut",
+    "end",
+    "place tag 210,10 whole=no,copies=3,step=-100x0",
+  ])
+    == approved([
+      "Step  Outline      Line  Operation  Power  Speed  Passes  Start   Seconds",
+      "   1  tag[3].hole     4  cut           70     12       1  17,15       1.0",
+      "   2  tag[3].edge     3  cut           80     12       2  10,10      16.7",
+      "   3  tag[2].hole     4  cut           70     12       1  117,15      1.0",
+      "   4  tag[2].edge     3  cut           80     12       2  110,10     16.7",
+      "   5  tag[1].hole     4  cut           70     12       1  217,15      1.0",
+      "   6  tag[1].edge     3  cut           80     12       2  210,10     16.7",
+      "",
+      "Travel: 262.7 mm in 1.3 s",
+      "Estimated time: 54 s",
+    ])
+}
+
+test "an ordinary outline may run between whole copies" {
+  expect batch_report("", [
+    "part tag",
+    "  rect edge 0,0 30,20 op=cut,power=80,passes=2",
+    "  circle hole 5,5 2 op=cut",
+    "end",
+    "place tag 10,10 copies=2,step=200x0,whole=yes",
+    "circle disc 110,20 5 op=cut",
+  ])
+    == approved([
+      "Step  Outline      Line  Operation  Power  Speed  Passes  Start   Seconds",
+      "   1  tag[1].hole     4  cut           70     12       1  17,15       1.0",
+      "   2  tag[1].edge     3  cut           80     12       2  10,10      16.7",
+      "   3  disc            7  cut           70     12       1  115,20      2.6",
+      "   4  tag[2].hole     4  cut           70     12       1  217,15      1.0",
+      "   5  tag[2].edge     3  cut           80     12       2  210,10     16.7",
+      "",
+      "Travel: 247.5 mm in 1.2 s",
+      "Estimated time: 39 s",
+    ])
+}
+
+test "nothing interrupts a single whole copy, even if it's on the way" {
+  expect batch_report("", [
+    "part ruler",
+    "  rect edge 200,0 0,20 op=cut",
+    "  circle hole 10,10 2 op=cut",
+    "end",
+    "place ruler 10,10 whole=yes",
+    "circle dot 100,40 3 op=score",
+  ])
+    == approved([
+      "Step  Outline        Line  Operation  Power  Speed  Passes  Start   Seconds",
+      "   1  ruler[1].hole     4  cut           70     12       1  22,20       1.0",
+      "   2  ruler[1].edge     3  cut           70     12       1  210,10     36.7",
+      "   3  dot               7  score         15    100       1  103,40      0.2",
+      "",
+      "Travel: 329.1 mm in 1.6 s",
+      "Estimated time: 40 s",
+    ])
+}
+
+test "the whole copies of two lines may take turns" {
+  expect batch_report("", [
+    "part tag",
+    "  rect edge 0,0 30,20 op=cut,power=80,passes=2",
+    "  circle hole 5,5 2 op=cut",
+    "end",
+    "place tag 110,10 copies=2,step=200x0,whole=yes",
+    "place tag 40,10 copies=2,step=200x0,mirror=yes,whole=yes",
+  ])
+    == approved([
+      "Step  Outline      Line  Operation  Power  Speed  Passes  Start   Seconds",
+      "   1  tag[3].hole     4  cut           70     12       1  37,15       1.0",
+      "   2  tag[3].edge     3  cut           80     12       2  40,10      16.7",
+      "   3  tag[1].hole     4  cut           70     12       1  117,15      1.0",
+      "   4  tag[1].edge     3  cut           80     12       2  110,10     16.7",
+      "   5  tag[4].hole     4  cut           70     12       1  237,15      1.0",
+      "   6  tag[4].edge     3  cut           80     12       2  240,10     16.7",
+      "   7  tag[2].hole     4  cut           70     12       1  317,15      1.0",
+      "   8  tag[2].edge     3  cut           80     12       2  310,10     16.7",
+      "",
+      "Travel: 350.2 mm in 1.8 s",
+      "Estimated time: 1 min 13 s",
+    ])
+}
+
+test "whole follows the rules of the other options" {
+  expect batch_report("", [
+    "part tag",
+    "  rect edge 0,0 30,20 op=cut,power=80,passes=2",
+    "  circle hole 5,5 2 op=cut",
+    "end",
+    "place tag 0,0 whole=always",
+    "place tag 0,30 whole=yes,whole=no",
+    "place tag 0,60 whole",
+    "place tag 0,90 hole=yes",
+    "place tag 0,120 copies=2,step=30x0,whole=yes",
+  ])
+    == refused([
+      `line 6: whole "always" isn't yes or no`,
+      "line 7: whole is given more than once",
+      `line 8: whole needs "=" and a value`,
+      `line 9: unknown option "hole" (the options are copies, across, step, mirror, turn, whole)`,
+      "line 10: the cut tag[2].edge crosses or touches the cut tag[1].edge on line 10",
     ])
 }
 

@@ -16,9 +16,10 @@ pub data Placement {
   step: Point,
   is_mirrored: Bool,
   turn: Turn,
+  is_whole: Bool,
 }
 
-const option_names: List<Text> = ["copies", "across", "step", "mirror", "turn"]
+const option_names: List<Text> = ["copies", "across", "step", "mirror", "turn", "whole"]
 
 // Whether the words ask for just this, with no unknown or repeated option.
 pub spec fn Placement.is_written_as(self, words: [Text]) -> Bool {
@@ -30,6 +31,7 @@ pub spec fn Placement.is_written_as(self, words: [Text]) -> Bool {
     and number_in(list, "across", @copies) == @across
     and number_in(list, "turn", 0) == @turn.degrees
     and (value_in(list, "mirror") else "no") == (if @is_mirrored { "yes" } else { "no" })
+    and (value_in(list, "whole") else "no") == (if @is_whole { "yes" } else { "no" })
     and if value_in(list, "step") is some(step) { spells_step(step, @step) } else { @copies == 1 }
 }
 
@@ -66,8 +68,9 @@ pub fn read(words: [Text]) -> Placement {
   values = options.read(words.get(1) else "", option_names)
   copies = read_count("copies", values) else 1
   across = read_count("across", values) else copies
-  is_mirrored = read_mirror(values.get("mirror") else "no")
+  is_mirrored = read_yes_or_no("mirror", values)
   turn = read_turn(values.get("turn") else "0")
+  is_whole = read_yes_or_no("whole", values)
   step = if values.get("step") is some(text) {
     read_step(text)
   } else if copies == 1 {
@@ -76,7 +79,7 @@ pub fn read(words: [Text]) -> Placement {
     fail Problem { message: "step isn't given, and several copies need it" }
   }
 
-  Placement { origin, copies, across, step, is_mirrored, turn }
+  Placement { origin, copies, across, step, is_mirrored, turn, is_whole }
 }
 
 fn read_count(name: Str, values: Map<Text, Text>) -> Count? {
@@ -92,11 +95,12 @@ fn read_step(text: Str) -> Point {
   Point { x: read_length(x), y: read_length(y) }
 }
 
-fn read_mirror(text: Str) -> Bool {
+fn read_yes_or_no(name: Str, values: Map<Text, Text>) -> Bool {
+  text = values.get(name) else "no"
   match text {
     "yes" => true
     "no" => false
-    else => fail Problem { message: "mirror \"{text}\" isn't yes or no" }
+    else => fail Problem { message: "{name} \"{text}\" isn't yes or no" }
   }
 }
 

@@ -27,7 +27,7 @@ test "there's one copy and one row, unless the options say otherwise" {
 
 test "no slip in a place line's options leaves a default in force" {
   expect complaint("0,0 copys=2")
-    == `unknown option "copys" (the options are copies, across, step, mirror, turn)`
+    == `unknown option "copys" (the options are copies, across, step, mirror, turn, whole)`
   expect complaint("0,0 across=2,across=2") == "across is given more than once"
   expect complaint("0,0 copies") == `copies needs "=" and a value`
   expect complaint("0,0 copies=2,across=1") == "step isn't given, and several copies need it"
@@ -70,5 +70,13 @@ test "mirror and turn take only their own values" {
   for text in ["", "Yes", "true", "-90", "45", "360", "9e1"] {
     expect complaint("0,0 mirror={text}") == "mirror \"{text}\" isn't yes or no"
     expect complaint("0,0 turn={text}") == "turn \"{text}\" isn't 0, 90, 180 or 270"
+  }
+}
+
+test "copies are whole only if the line says yes, and whole takes no value but that or no" {
+  expect placement_of("0,0 whole=yes") == Placement { ..placement_of("0,0"), is_whole: true }
+  expect not placement_of("0,0{each("", " whole=no", " mirror=yes")}").is_whole
+  for text in ["", "Yes", "true", "1"] {
+    expect complaint("0,0 whole={text}") == "whole \"{text}\" isn't yes or no"
   }
 }

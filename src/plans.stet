@@ -1,6 +1,7 @@
 // The order in which a job's outlines run. routes.stet proposes it, and this module checks it.
 import ./approval { Outline }
 import ./geometry { Point }
+import ./requests { WholeCopy }
 import ./routes { Stop }
 import ./shapes { parts_meet }
 
@@ -45,6 +46,10 @@ pub fn Plan.new(take outlines: List<Outline>) -> Plan {
     panic("the route isn't safe to run")
   }
 
+  if not keeps_whole(order.map(index => outlines[index].whole_copy)) {
+    panic("the route doesn't take the whole copies in turn")
+  }
+
   Plan { outlines, order }
 }
 
@@ -60,8 +65,9 @@ fn must_precede(work: Outline, other: Outline) -> Bool {
     or (work.operation == :engrave and work.shape.surrounds(other.shape.start))
 }
 
+// Each whole copy is a group, whose first stop comes before that of its line's next copy.
 fn stops_of(outlines: [Outline]) -> List<Stop> {
-  List.filled_by(outlines.size, i => {
+  var stops = List.filled_by(outlines.size, i => {
     var followers = List<Size>()
     for j, other in outlines {
       if j != i and must_precede(outlines[i], other) { followers.push(j) }
@@ -69,6 +75,18 @@ fn stops_of(outlines: [Outline]) -> List<Stop> {
 
     Stop { point: outlines[i].shape.start, followers }
   })
+
+  var firsts = Map<WholeCopy, Size>()
+  for i, outline in outlines {
+    if outline.whole_copy is some(whole) { stops[i].group = firsts.get_or_insert(whole, i) }
+  }
+
+  for whole, first in firsts {
+    next = firsts.get(WholeCopy { ..whole, number: whole.number + 1 }) else continue
+    stops[first].followers.push(next)
+  }
+
+  stops
 }
 
 fn has_each_once(order: [Size], count: Size) -> Bool {
@@ -93,6 +111,19 @@ fn is_safe(order: [Size], outlines: [Outline]) -> Bool {
     for early in 0..late {
       if must_precede(outlines[order[late]], outlines[order[early]]) { return false }
     }
+  }
+
+  true
+}
+
+// `steps` has the whole copy, if any, that each step of an order works on.
+fn keeps_whole(steps: [WholeCopy?]) -> Bool {
+  var latest = Map<Int, Int>()  // For each place line, the number of the last copy that was begun.
+  for at, step in steps {
+    whole = step else continue
+    if at > 0 and steps[at - 1] == step { continue }
+    if latest.get(whole.place_line) is some(number) and number >= whole.number { return false }
+    latest[whole.place_line] = whole.number
   }
 
   true

@@ -68,6 +68,22 @@ test "the checks reject a wrong order" {
   expect not has_each_once([1, 1], 2) and not has_each_once([1], 2) and not has_each_once([0, 2], 2)
 }
 
+test "the check rejects a whole copy that's interrupted or out of turn" {
+  (first, second) = (WholeCopy { place_line: 5, number: 1 }, WholeCopy { place_line: 5, number: 2 })
+  other = WholeCopy { place_line: 6, number: 1 }
+  expect keeps_whole([]) and keeps_whole([none, first, first, none, second, other, other])
+  expect not keeps_whole([first, none, first]) and not keeps_whole([first, other, first])
+  expect not keeps_whole([second, first]) and not keeps_whole([second, other, none, first])
+}
+
+test "other work on a whole copy's piece runs before the copy begins" {
+  expect names_in_order([
+    "part tag\nrect edge 90,0 0,20 op=cut\ncircle hole 5,5 2 op=cut\nend",
+    "place tag 0,0 whole=yes",
+    "circle name 50,10 3 op=engrave",
+  ]) == "name tag[1].hole tag[1].edge"
+}
+
 type Offset = Int where 0 <= it <= 15
 data Patch { x: Offset, y: Offset, width: Offset, height: Offset, operation: Operation }
 

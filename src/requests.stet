@@ -6,6 +6,9 @@ import ./settings { Choices, Operation, Quantity, spells }
 import ./shapes { Shape }
 import ./statements { Statement }
 
+// One of the copies of a place line that says whole=yes. `number` is the one in its name.
+pub data WholeCopy { place_line: Int, number: Int }
+
 // `line` is where it's drawn. An outline of a copy also has the line that placed it.
 pub data Request {
   line: Int,
@@ -14,6 +17,7 @@ pub data Request {
   operation: Operation,
   choices: Choices,
   place_line: Int? = none,
+  whole_copy: WholeCopy? = none,
 }
 
 // The line that it would be on if the job's copies were written out by hand.
@@ -29,6 +33,7 @@ pub spec fn Request.is_written_as(self, statement: Statement) -> Bool {
   list = words.last() else return false
   @line == statement.line
     and @place_line is none
+    and @whole_copy is none
     and words.size >= 3
     and @name == words[1]
     and describes(words[0], words[2..words.size - 1], @shape)
