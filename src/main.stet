@@ -54,19 +54,23 @@ fn judge(card: Card, job_text: Str) -> Verdict {
       and any jobs.read(text) returned asked { text == job_text and asked == job }
   }
 
-  // An approved job gets its run order. Any other gets only its refusals.
+  // An approved job gets its run order, unless its whole copies leave no safe one. Any other gets
+  // only its refusals.
   claim (result.exit_code == 0
       and any reports.run_order(_, _, _) returned report { result.report == report })
     or (result.exit_code == 1 and any approval.approve(_, _) failed refused {
       result.report == reports.refusals(refused.refusals)
     })
+    or (result.exit_code == 1
+      and any Plan.new(_) failed refused { result.report == reports.refusals(refused.refusals) })
 
-  approved = approval.approve(card, jobs.read(job_text)) catch refused {
-    return Verdict { report: reports.refusals(refused.refusals), exit_code: 1 }
-  }
-
-  plan = Plan(approved.outlines)
+  approved = approval.approve(card, jobs.read(job_text)) catch refused { return refuse(refused) }
+  plan = Plan(approved.outlines) catch refused { return refuse(refused) }
   Verdict { report: reports.run_order(approved.material, plan, card.machine), exit_code: 0 }
+}
+
+fn refuse(refused: approval.Refused) -> Verdict {
+  Verdict { report: reports.refusals(refused.refusals), exit_code: 1 }
 }
 
 // Prints the message on standard error, with any control characters escaped, and returns the code.

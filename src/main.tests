@@ -691,6 +691,52 @@ test "whole follows the rules of the other options" {
     ])
 }
 
+fn no_safe_order(line: Int, work: Str, drawn_on: Int, piece: Str) -> Text {
+  "line {line}: whole=yes leaves no safe order, since the {work}, drawn on line {drawn_on}, "
+    + "has to run before the cut {piece}"
+}
+
+test "whole copies are refused if a later one marks an earlier one, but not the other way round" {
+  part = "part tag\nrect edge 0,0 30,20 op=cut\nrect band 20,5 45,9 op=score\nend"
+  expect batch_report("", [part, "place tag 0,0 copies=3,step=-40x0,whole=yes"])
+    == refused([no_safe_order(6, "score tag[2].band", 4, "tag[1].edge")])
+  expect batch_report("", [part, "place tag 0,0 copies=3,step=-40x0"]).exit_code == 0
+  expect batch_report("", [part, "place tag 0,0 copies=3,step=40x0,whole=yes"]).exit_code == 0
+}
+
+test "a whole copy is refused if another cut has to run between two of its own" {
+  lines = [
+    "part ring\ncircle rim 0,0 40 op=cut\ncircle bore 0,0 10 op=cut\nend",
+    "place ring 50,50 whole=yes",
+    "place ring 150,50 whole=yes",
+    "rect sheet 0,0 200,100 op=cut",
+  ].join("\n")
+
+  expect batch_report("", [lines, "circle groove 50,50 20 op=cut"])
+    == refused([no_safe_order(6, "cut groove", 9, "ring[1].rim")])
+  expect batch_report("", [lines, "circle groove 50,50 20 op=score"]).exit_code == 0
+  expect batch_report("", [lines, "circle groove 50,50 20 op=cut,power=95"])
+    == refused(["line 9: power=95 is beyond the card's limits of 40..90"])
+}
+
+test "two lines whose whole copies mark each other are both refused, and either may give way" {
+  part = "part tag\nrect edge 0,0 30,20 op=cut\nrect band 20,5 45,9 op=score\nend"
+  (left, right) = (each("yes", "no"), each("yes", "no"))
+  report = batch_report("", [
+    part,
+    "place tag 0,0 whole={left}",
+    "place tag 70,0 mirror=yes,whole={right}",
+  ])
+  if left == "no" or right == "no" {
+    expect report.exit_code == 0
+  } else {
+    expect report == refused([
+      no_safe_order(6, "score tag[2].band", 4, "tag[1].edge"),
+      no_safe_order(7, "score tag[1].band", 4, "tag[2].edge"),
+    ])
+  }
+}
+
 // The model writes each job twice: with parts, and with every copy written out by hand.
 data ModelOutline { name: Text, sketch: Sketch, options: Text, line: Int }
 data ModelPart { name: Text, outlines: List<ModelOutline>, copies: Int = 0 }

@@ -1,9 +1,10 @@
 // The order in which a job's outlines run. routes.stet proposes it, and this module checks it.
-import ./approval { Outline }
+import ./approval { Outline, Refused }
 import ./geometry { Point }
 import ./requests { WholeCopy }
 import ./routes { Stop }
 import ./shapes { parts_meet }
+import ./tangles
 
 // Where the head is when a job begins.
 pub const home = Point { x: 0, y: 0 }
@@ -38,10 +39,17 @@ spec fn lands_on_piece(work: Outline, piece: Outline) -> Bool {
 }
 
 // No two cuts may meet, as in an approved job. Then cuts nest, so there's always a safe order.
+// But none may keep the whole copies whole and in turn, and then the job is refused.
 pub fn Plan.new(take outlines: List<Outline>) -> Plan {
-  claim result.outlines == old outlines
+  claim if succeeds { result.outlines == old outlines }
+  claim if fails {
+    any outline in old outlines { outline.whole_copy is not none }
+  }
 
-  order = routes.find(home, stops_of(outlines))
+  stops = stops_of(outlines)
+  refusals = tangles.refusals(outlines, stops)
+  if not refusals.is_empty() { fail Refused { refusals } }
+  order = routes.find(home, stops)
   if not has_each_once(order, outlines.size) or not is_safe(order, outlines) {
     panic("the route isn't safe to run")
   }
