@@ -747,6 +747,7 @@ data ModelJob {
   mm: F64,
   lines: List<Text> = [],
   by_hand: List<Text> = [],
+  outlines: List<ModelOutline> = [],
   origins: Map<Text, (Int, Int)> = Map(),
 }
 
@@ -763,6 +764,7 @@ fn ModelJob.draw_outline(edit self, around: Spot, edit rng: Rng) -> ModelOutline
 fn ModelJob.write_out(edit self, outline: ModelOutline, counts_as: Int) {
   @origins["{@by_hand.size + 2}"] = (outline.line, counts_as)
   @by_hand.push(outline.sketch.line(outline.name, outline.options, @mm))
+  @outlines.push(outline)
 }
 
 fn ModelJob.place(edit self, edit part: ModelPart, origin: Spot, step: Spot, edit rng: Rng) {
@@ -861,4 +863,115 @@ test "a job with parts is approved, ordered, timed or refused as if it were writ
   expect printed_rows(placed.stdout, ["Line"]).map(row => row[0])
     == printed_rows(by_hand.stdout, ["Line"]).map(row => "{job.origin_of(row[0]).0}")
   expect placed.stdout.lines().last_items(2) == by_hand.stdout.lines().last_items(2)
+}
+
+// The report on the job, with whole=yes on these place lines.
+fn ModelJob.report(self, whole_lines: [Int]) -> CommandResult {
+  var lines = copy @lines
+  for line in whole_lines { lines[line - 2].add(",whole=yes") }
+  batch_report("", [lines.join("\n")])
+}
+
+// An approved job, whose copies and outlines often lie on one another.
+fn ModelJob.draw_crowded(edit rng: Rng) -> ModelJob {
+  (zero, spread) = (Spot { x: 0.0, y: 0.0 }, [4, 15, 40][rng.below(3)])
+  var job = ModelJob { mm: 1.0 }
+  while job.outlines.size < 20 {
+    var larger = copy job, part = ModelPart { name: "p{job.next_line()}", outlines: [] }
+    if rng.below(3) == 0 {
+      outline = larger.draw_outline(zero.nudged(spread, edit rng), edit rng)
+      larger.write_out(outline, outline.line)
+    } else {
+      larger.lines.push("part {part.name}")
+      part.outlines = List.filled_by(1 + rng.below(3), _ => larger.draw_outline(zero, edit rng))
+      larger.lines.push("end")
+      for _ in 0..1 + rng.below(2) {
+        (origin, step) = (zero.nudged(spread, edit rng), zero.nudged(spread, edit rng))
+        larger.place(edit part, origin, step, edit rng)
+      }
+    }
+
+    if larger.report([]).exit_code == 0 { job = larger }
+  }
+
+  job
+}
+
+// What has to run with no interruption: a whole copy, or else one outline.
+data ModelTask { whole_line: Int?, outlines: List<ModelOutline> }
+
+// In the order that they're written, so each line's copies are in the order of their numbers.
+fn ModelJob.tasks(self, whole_lines: [Int]) -> List<ModelTask> {
+  var tasks = Map<Text, ModelTask>()
+  for at, outline in @outlines {
+    line = @origin_of("{at + 2}").1
+    whole_line: Int? = if whole_lines.has(line) { line } else { none }
+    name = if whole_line is none { outline.name[..] } else { outline.name.cut('.').0 }
+    tasks.get_or_insert(name, ModelTask { whole_line, outlines: [] }).outlines.push(outline)
+  }
+
+  tasks.values()
+}
+
+fn ModelOutline.burns(self, piece: ModelOutline) -> Bool {
+  piece.options.starts_with("op=cut") and @sketch.burns(piece.sketch, @options == "op=engrave")
+}
+
+// Doing a task never holds another up, so it doesn't matter which is taken first.
+fn has_safe_order(tasks: [ModelTask]) -> Bool {
+  for at, task in tasks {
+    is_early =
+      task.whole_line is not none and tasks[..at].any(other => other.whole_line == task.whole_line)
+    others = tasks[..at] + tasks[at + 1..]
+    work = others.flat_map(other => other.outlines)
+    if not is_early and not work.any(each => task.outlines.any(piece => each.burns(piece))) {
+      return has_safe_order(others)
+    }
+  }
+
+  tasks.is_empty()
+}
+
+test "whole copies run safely, in turn and unchanged, and are refused only if they can't" (
+  seed: u64,
+) {
+  var rng = random.new(seed), whole_lines = List<Int>()
+  job = ModelJob.draw_crowded(edit rng)
+  for at, line in job.lines {
+    if line.starts_with("place") and rng.below(3) > 0 { whole_lines.push(at + 2) }
+  }
+
+  // Taking whole=yes off the lines that are refused is always enough.
+  if not has_safe_order(job.tasks(whole_lines)) {
+    refusal = job.report(whole_lines)
+    blamed = whole_lines.filter(line => refusal.stdout.contains("  line {line}: whole=yes leaves"))
+    expect refusal.exit_code == 1 and refusal.stdout.lines().size == blamed.size + 1
+    whole_lines.retain(line => not blamed.has(line))
+  }
+
+  report = job.report(whole_lines)
+  expect report.exit_code == 0
+  headings = ["Outline", "Line", "Operation", "Power", "Speed", "Passes", "Start", "Seconds"]
+  rows = printed_rows(report.stdout, headings)
+  expect rows.sorted() == printed_rows(job.report([]).stdout, headings).sorted()
+
+  names = rows.map(row => row[0])
+  for work in job.outlines {
+    for piece in job.outlines {
+      if work.burns(piece) { expect work.step_in(names) <= piece.step_in(names) }
+    }
+  }
+
+  var last_steps = Map<Int, Int>()
+  for task in job.tasks(whole_lines) {
+    line = task.whole_line else continue
+    steps = task.outlines.map(outline => outline.step_in(names)).sorted()
+    expect steps.last() == steps[0] + steps.size - 1
+    if last_steps.get(line) is some(last) { expect last < steps[0] }
+    last_steps[line] = steps[steps.size - 1]
+  }
+}
+
+fn ModelOutline.step_in(self, names: [Text]) -> Int {
+  names.find(@name) else panic("every outline has a row")
 }
