@@ -59,8 +59,10 @@ fn rank(group: Size?, begun: Size?, group_waits: [Int]) -> Int {
 }
 
 // A route that's being shortened. The origin is one more stop, which stays first in `order`.
-// `places` has each stop's position in `order`.
-type Tour { stops: List<Stop>, order: List<Size>, places: List<Size> }
+// `places` has each stop's position in `order`, and `spans` has each group's positions.
+type Tour { stops: List<Stop>, order: List<Size>, places: List<Size>, spans: List<Span> }
+
+data Span { start: Size = 0, end: Size = 0 }
 
 fn Tour.new(origin: Point, stops: [Stop], route: [Size]) -> Tour {
   var order: List<Size> = [stops.size]
@@ -69,6 +71,7 @@ fn Tour.new(origin: Point, stops: [Stop], route: [Size]) -> Tour {
     stops: stops + [Stop { point: origin, followers: [] }],
     order,
     places: List.filled(stops.size + 1, Size(0)),
+    spans: List.filled(stops.size, Span {}),
   }
 
   tour.renumber(0, tour.order.size)
@@ -77,7 +80,7 @@ fn Tour.new(origin: Point, stops: [Stop], route: [Size]) -> Tour {
 
 // Makes changes until none helps. Each saves at least a micrometer, so this ends.
 fn Tour.shorten(edit self) {
-  neighbors = @stops.map(stop => nearest(stop.point, @stops))
+  neighbors = @neighbors()
   var has_changed = true
   while has_changed {
     has_changed = false
@@ -87,13 +90,25 @@ fn Tour.shorten(edit self) {
   }
 }
 
-fn nearest(point: Point, stops: [Stop]) -> List<Size> {
+// A stop has neighbors both outside its group and within it, so that neither crowds out the other.
+fn Tour.neighbors(self) -> List<List<Size>> {
+  points = @stops.map(stop => stop.point)
+  route = @order.map(index => points[index])
+  @stops.map(stop => {
+    outside = nearest(stop.point, points, index => not stop.is_grouped_with(@stops[index]))
+    Span { start, end } = @spans[stop.group else return outside]
+    outside + nearest(stop.point, route[start..end], _ => true).map(at => @order[start + at])
+  })
+}
+
+fn nearest(from: Point, points: [Point], is_wanted: fn(Size) -> Bool) -> List<Size> {
   var best = List<(Int, Size)>()
-  for index, stop in stops {
-    distance = squared_distance(point, stop.point)
+  for index, point in points {
+    distance = squared_distance(from, point)
     if best.size > neighbor_count and distance >= best[neighbor_count].0 { continue }
+    if not is_wanted(index) { continue }
     best.insert(best.partition_point(other => other.0 <= distance), (distance, index))
-    best.truncate(neighbor_count + 1)  // The stop itself is among them.
+    best.truncate(neighbor_count + 1)  // The stop itself may be among them.
   }
 
   best.map(entry => entry.1)
@@ -102,13 +117,18 @@ fn nearest(point: Point, stops: [Stop]) -> List<Size> {
 // Looks for a stretch to run backward, which breaks the leg that arrives at `at`.
 fn Tour.reverse_from(edit self, at: Size, neighbors: [List<Size>]) -> Bool {
   for stop in neighbors[@order[at - 1]] {
-    other = @places[stop] + 1
+    other = @span_of(stop, at).end
     if @try_reverse(min(at, other), max(at, other)) { return true }
   }
 
   for stop in neighbors[@order[at]] {
-    other = @places[stop]
+    other = @span_of(stop, at).start
     if other > 0 and @try_reverse(min(at, other), max(at, other)) { return true }
+  }
+
+  if @stops[@order[at]].group is some(group) {
+    Span { start, end } = @spans[group]
+    if @try_reverse(start, at) or @try_reverse(at, end) { return true }
   }
 
   @try_reverse(at, @order.size)
@@ -117,17 +137,32 @@ fn Tour.reverse_from(edit self, at: Size, neighbors: [List<Size>]) -> Bool {
 // Looks for a stretch that begins at `at`, to trade places with the one after it. This can move a
 // piece together with its holes, which can't be reversed.
 fn Tour.swap_from(edit self, at: Size, neighbors: [List<Size>]) -> Bool {
-  middles = neighbors[@order[at - 1]].map(stop => Int(@places[stop])) + [at + 1]
-  ends = neighbors[@order[at]].map(stop => @places[stop] + 1) + [@order.size]
+  var middles = neighbors[@order[at - 1]].map(stop => Int(@span_of(stop, at).start)) + [at + 1]
+  var ends = neighbors[@order[at]].map(stop => Int(@span_of(stop, at).end)) + [@order.size]
+  if @stops[@order[at]].group is some(group) {
+    middles.push(@spans[group].end)
+    ends.push(@spans[group].end)
+  }
+
   for middle in middles {
     if middle <= at or middle == @order.size { continue }
-    if @try_swap(at, middle, middle + 1) { return true }
+    if @try_swap(at, middle, @span_of(@order[middle], at).end) { return true }
     for end in ends {
       if end > middle and @try_swap(at, middle, end) { return true }
     }
   }
 
   false
+}
+
+// The positions that move with a stop, in a change to the leg that arrives at `at`. A group that
+// the leg doesn't touch can only move as one.
+fn Tour.span_of(self, index: Size, at: Size) -> Span {
+  if @stops[index].group is some(group) and not (@spans[group].start <= at <= @spans[group].end) {
+    return @spans[group]
+  }
+
+  Span { start: @places[index], end: @places[index] + 1 }
 }
 
 // Reverses start..end, if that's shorter, splits no group and puts no stop after a follower.
@@ -175,11 +210,19 @@ fn Tour.bond(self, from: Size, to: Size) -> Int {
 
 // Whether a stop in start..end has a follower in low..high.
 fn Tour.has_follower(self, start: Size, end: Size, low: Size, high: Size) -> Bool {
-  @order[start..end].any(
-    stop => @stops[stop].followers.any(follower => low <= @places[follower] < high)
-  )
+  // Followers tend to come soon after their stops, so one is found sooner from the end.
+  for at in reverse start..end {
+    if @stops[@order[at]].followers.any(follower => low <= @places[follower] < high) { return true }
+  }
+
+  false
 }
 
 fn Tour.renumber(edit self, start: Size, end: Size) {
-  for at in start..end { @places[@order[at]] = at }
+  for at in start..end {
+    @places[@order[at]] = at
+    group = @stops[@order[at]].group else continue
+    if @bond(at - 1, at) == 0 { @spans[group].start = at }
+    if @bond(at, at + 1) == 0 { @spans[group].end = at + 1 }
+  }
 }

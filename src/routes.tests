@@ -131,3 +131,21 @@ test "small routes with groups are within 1% of the shortest on average" {
 
   expect shortest <= found <= shortest * 1.01
 }
+
+test "the route within a group is shortened, though other groups' stops are nearer" {
+  var stops = scattered(1500, 1, 500_000)
+  for index in 0..stops.size {
+    stops[index] = Stop { point: stops[index].point, followers: [], group: index / 50 * 50 }
+  }
+
+  expect travel(stops, find(origin, stops)) < 0.9 * travel(stops, nearest_first(origin, stops))
+}
+
+test "the route among groups is shortened, though each stop's nearest are all in its own" {
+  var stops = scattered(100, 1, 500_000).flat_map(center => List.filled_by(15, i => {
+    Stop { point: Point { ..center.point, x: center.point.x + i }, followers: [] }
+  }))
+
+  for index in 0..stops.size { stops[index].group = index / 15 * 15 }
+  expect travel(stops, find(origin, stops)) < 0.9 * travel(stops, nearest_first(origin, stops))
+}
