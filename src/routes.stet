@@ -34,14 +34,20 @@ fn nearest_first(origin: Point, stops: [Stop]) -> List<Size> {
     if count == 0 { ready.push(index) }
   }
 
-  while ready.find_min_by(index => {
-    stop = stops[index]
-    (rank(stop.group, begun, group_waits), squared_distance(here, stop.point), index)
+  var left = List.filled(stops.size, 0)  // How many of each group's stops are still to come.
+  for stop in stops {
+    if stop.group is some(group) { left[group] += 1 }
+  }
+
+  while nearest_allowed(here, ready, stops, stop => {
+    if begun is some(group) and left[group] > 0 { return stop.group == group }
+    not (stop.group is some(group) and group_waits[group] > 0)
   }) is some(at) {
     next = ready.swap_remove(at)
     order.push(next)
     here = stops[next].point
     begun = stops[next].group
+    if begun is some(group) { left[group] -= 1 }
     for follower in stops[next].followers {
       waiting_for[follower] -= 1
       if waiting_for[follower] == 0 { ready.push(follower) }
@@ -52,15 +58,36 @@ fn nearest_first(origin: Point, stops: [Stop]) -> List<Size> {
   order
 }
 
-// The group that's begun comes before any nearer stop, and one that's still waiting comes last.
-fn rank(group: Size?, begun: Size?, group_waits: [Int]) -> Int {
-  own = group else return 1
-  if own == begun { 0 } else if group_waits[own] == 0 { 1 } else { 2 }
+// Returns a position in `ready`.
+fn nearest_allowed(
+  here: Point,
+  ready: [Size],
+  stops: [Stop],
+  is_allowed: fn(Stop) -> Bool,
+) -> Size? {
+  var best: Size? = none, least = (Int.max_value(), Size(0))
+  for at, index in ready {
+    distance = squared_distance(here, stops[index].point)
+    if distance > least.0 { continue }
+    if (distance, index) < least and is_allowed(stops[index]) {
+      best = at
+      least = (distance, index)
+    }
+  }
+
+  best
 }
 
 // A route that's being shortened. The origin is one more stop, which stays first in `order`.
 // `places` has each stop's position in `order`, and `spans` has each group's positions.
-type Tour { stops: List<Stop>, order: List<Size>, places: List<Size>, spans: List<Span> }
+// `rejoined` has the stops at either end of the legs that have lately been changed.
+type Tour {
+  stops: List<Stop>,
+  order: List<Size>,
+  places: List<Size>,
+  spans: List<Span>,
+  rejoined: List<Size> = [],
+}
 
 data Span { start: Size = 0, end: Size = 0 }
 
@@ -81,13 +108,26 @@ fn Tour.new(origin: Point, stops: [Stop], route: [Size]) -> Tour {
 // Makes changes until none helps. Each saves at least a micrometer, so this ends.
 fn Tour.shorten(edit self) {
   neighbors = @neighbors()
+  has_groups = @stops.any(stop => stop.group is not none)
   var has_changed = true
   while has_changed {
     has_changed = false
     for at in 1..@order.size {
-      while @reverse_from(at, neighbors) or @swap_from(at, neighbors) { has_changed = true }
+      while @change_at(at, neighbors) { has_changed = true }
+    }
+
+    // Among groups, one change often just makes way for the next, and a pass for each is too slow.
+    // Doing this without groups would change the order that existing jobs get.
+    while has_groups and @rejoined.pop() is some(stop) {
+      at = @places[stop]
+      if at > 0 { _ = @change_at(at, neighbors) }
+      if at + 1 < @order.size { _ = @change_at(at + 1, neighbors) }
     }
   }
+}
+
+fn Tour.change_at(edit self, at: Size, neighbors: [List<Size>]) -> Bool {
+  @reverse_from(at, neighbors) or @swap_from(at, neighbors)
 }
 
 // A stop has neighbors both outside its group and within it, so that neither crowds out the other.
@@ -144,6 +184,9 @@ fn Tour.swap_from(edit self, at: Size, neighbors: [List<Size>]) -> Bool {
     ends.push(@spans[group].end)
   }
 
+  // Several neighbors may be in one group.
+  middles.dedup()
+  ends.dedup()
   for middle in middles {
     if middle <= at or middle == @order.size { continue }
     if @try_swap(at, middle, @span_of(@order[middle], at).end) { return true }
@@ -173,6 +216,7 @@ fn Tour.try_reverse(edit self, start: Size, end: Size) -> Bool {
   before = @leg(start - 1, start) + @leg(end - 1, end)
   after = @leg(start - 1, end - 1) + @leg(start, end)
   if after >= before or @has_follower(start, end, start, end) { return false }
+  @break_legs([start, end])
   @order[start..end].reverse()
   @renumber(start, end)
   true
@@ -189,11 +233,17 @@ fn Tour.try_swap(edit self, start: Size, middle: Size, end: Size) -> Bool {
   before = @leg(start - 1, start) + @leg(middle - 1, middle) + @leg(end - 1, end)
   after = @leg(start - 1, middle) + @leg(end - 1, start) + @leg(middle - 1, end)
   if after >= before or @has_follower(start, middle, middle, end) { return false }
+  @break_legs([start, middle, end])
   @order[start..middle].reverse()
   @order[middle..end].reverse()
   @order[start..end].reverse()
   @renumber(start, end)
   true
+}
+
+// Notes that the legs which arrive at these positions are about to be changed.
+fn Tour.break_legs(edit self, arrivals: [Size]) {
+  for at in arrivals { @rejoined.extend(@order[at - 1..].first_items(2)) }
 }
 
 // The travel between two positions, in whole micrometers. There's none after the last stop.
