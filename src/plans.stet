@@ -13,6 +13,8 @@ pub const home = Point { x: 0, y: 0 }
 pub type Plan { pub readonly outlines: List<Outline>, pub readonly order: List<Size> }
   claim runs_each_once(@order, @outlines.size)
   claim spares_loose_pieces(@order, @outlines)
+  claim takes_copies_in_turn(@order.map(index => @outlines[index].whole_copy))
+  claim half_makes_at_most_one(@order.map(index => @outlines[index].whole_copy))
 
 spec fn runs_each_once(order: [Size], count: Int) -> Bool {
   order.size == count
@@ -36,6 +38,36 @@ spec fn lands_on_piece(work: Outline, piece: Outline) -> Bool {
     and (parts_meet(work.shape, piece.shape)
       or piece.shape.surrounds(work.shape.start)
       or (work.operation == :engrave and work.shape.surrounds(piece.shape.start)))
+}
+
+// `steps` has the whole copy, if any, that each step of an order works on. No other step comes
+// between a copy's own, and one place line's copies come in the order of their numbers.
+spec fn takes_copies_in_turn(steps: [WholeCopy?]) -> Bool {
+  every late in 0..steps.size {
+    every early in 0..late {
+      if steps[early] is some(first)
+          and steps[late] is some(second)
+          and first.place_line == second.place_line {
+        first.number < second.number or every between in early..late { steps[between] == second }
+      }
+    }
+  }
+}
+
+// Wherever a run is stopped, at most one whole copy is half made.
+spec fn half_makes_at_most_one(steps: [WholeCopy?]) -> Bool {
+  every done in 0..=steps.size {
+    every a: WholeCopy {
+      every b: WholeCopy {
+        if is_half_made(a, steps, done) and is_half_made(b, steps, done) { a == b }
+      }
+    }
+  }
+}
+
+spec fn is_half_made(whole: WholeCopy, steps: [WholeCopy?], done: Int) -> Bool {
+  (any at, step in steps { at < done and step == whole })
+    and any at, step in steps { at >= done and step == whole }
 }
 
 // No two cuts may meet, as in an approved job. Then cuts nest, so there's always a safe order.
@@ -124,10 +156,25 @@ fn is_safe(order: [Size], outlines: [Outline]) -> Bool {
   true
 }
 
-// `steps` has the whole copy, if any, that each step of an order works on.
 fn keeps_whole(steps: [WholeCopy?]) -> Bool {
+  claim result == takes_copies_in_turn(steps)
+  claim if result { half_makes_at_most_one(steps) }
+
   var latest = Map<Int, Int>()  // For each place line, the number of the last copy that was begun.
   for at, step in steps {
+    invariant takes_copies_in_turn(steps[..at])
+    invariant every early in 0..at {
+      if steps[early] is some(begun) {
+        latest.get(begun.place_line) is some(number) and begun.number <= number
+      }
+    }
+
+    invariant every line, number in latest {
+      any early in 0..at {
+        steps[early] is some(begun) and begun.place_line == line and begun.number == number
+      }
+    }
+
     whole = step else continue
     if at > 0 and steps[at - 1] == step { continue }
     if latest.get(whole.place_line) is some(number) and number >= whole.number { return false }
