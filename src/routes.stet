@@ -86,6 +86,7 @@ type Tour {
   order: List<Size>,
   places: List<Size>,
   spans: List<Span>,
+  has_groups: Bool,
   rejoined: List<Size> = [],
 }
 
@@ -99,6 +100,7 @@ fn Tour.new(origin: Point, stops: [Stop], route: [Size]) -> Tour {
     order,
     places: List.filled(stops.size + 1, Size(0)),
     spans: List.filled(stops.size, Span {}),
+    has_groups: stops.any(stop => stop.group is not none),
   }
 
   tour.renumber(0, tour.order.size)
@@ -108,7 +110,6 @@ fn Tour.new(origin: Point, stops: [Stop], route: [Size]) -> Tour {
 // Makes changes until none helps. Each saves at least a micrometer, so this ends.
 fn Tour.shorten(edit self) {
   neighbors = @neighbors()
-  has_groups = @stops.any(stop => stop.group is not none)
   var has_changed = true
   while has_changed {
     has_changed = false
@@ -118,7 +119,7 @@ fn Tour.shorten(edit self) {
 
     // Among groups, one change often just makes way for the next, and a pass for each is too slow.
     // Doing this without groups would change the order that existing jobs get.
-    while has_groups and @rejoined.pop() is some(stop) {
+    while @has_groups and @rejoined.pop() is some(stop) {
       at = @places[stop]
       if at > 0 { _ = @change_at(at, neighbors) }
       if at + 1 < @order.size { _ = @change_at(at + 1, neighbors) }
@@ -210,9 +211,7 @@ fn Tour.span_of(self, index: Size, at: Size) -> Span {
 
 // Reverses start..end, if that's shorter, splits no group and puts no stop after a follower.
 fn Tour.try_reverse(edit self, start: Size, end: Size) -> Bool {
-  if end - start < 2 { return false }
-  broken = @bond(start - 1, start) + @bond(end - 1, end)
-  if @bond(start - 1, end - 1) + @bond(start, end) < broken { return false }
+  if end - start < 2 or (@has_groups and @reverse_splits_group(start, end)) { return false }
   before = @leg(start - 1, start) + @leg(end - 1, end)
   after = @leg(start - 1, end - 1) + @leg(start, end)
   if after >= before or @has_follower(start, end, start, end) { return false }
@@ -224,12 +223,7 @@ fn Tour.try_reverse(edit self, start: Size, end: Size) -> Bool {
 
 // Swaps start..middle with middle..end, on the same conditions.
 fn Tour.try_swap(edit self, start: Size, middle: Size, end: Size) -> Bool {
-  broken = @bond(start - 1, start) + @bond(middle - 1, middle) + @bond(end - 1, end)
-  if broken > 0
-      and @bond(start - 1, middle) + @bond(end - 1, start) + @bond(middle - 1, end) < broken {
-    return false
-  }
-
+  if @has_groups and @swap_splits_group(start, middle, end) { return false }
   before = @leg(start - 1, start) + @leg(middle - 1, middle) + @leg(end - 1, end)
   after = @leg(start - 1, middle) + @leg(end - 1, start) + @leg(middle - 1, end)
   if after >= before or @has_follower(start, middle, middle, end) { return false }
@@ -250,6 +244,16 @@ fn Tour.break_legs(edit self, arrivals: [Size]) {
 fn Tour.leg(self, from: Size, to: Size) -> Int {
   if to == @order.size { return 0 }
   squared_distance(@stops[@order[from]].point, @stops[@order[to]].point).isqrt()
+}
+
+fn Tour.reverse_splits_group(self, start: Size, end: Size) -> Bool {
+  broken = @bond(start - 1, start) + @bond(end - 1, end)
+  @bond(start - 1, end - 1) + @bond(start, end) < broken
+}
+
+fn Tour.swap_splits_group(self, start: Size, middle: Size, end: Size) -> Bool {
+  broken = @bond(start - 1, start) + @bond(middle - 1, middle) + @bond(end - 1, end)
+  @bond(start - 1, middle) + @bond(end - 1, start) + @bond(middle - 1, end) < broken
 }
 
 // 1 if two positions have stops of one group, or else 0. A route has the most bonds along its legs
