@@ -162,6 +162,7 @@ fn keeps_whole(steps: [WholeCopy?]) -> Bool {
 
   var latest = Map<Int, Int>()  // For each place line, the number of the last copy that was begun.
   for at, step in steps {
+    // The steps so far are in turn, and `latest` has each line's highest number among them.
     invariant takes_copies_in_turn(steps[..at])
     invariant every early in 0..at {
       if steps[early] is some(begun) {
