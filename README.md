@@ -101,6 +101,7 @@ Each outline of each copy is a step, with the line where it's drawn:
 | `step` | `DXxDY`: to the next copy in a row, and to the next row | refused, for several copies |
 | `mirror` | `yes` takes the part's x,y to -x,y | `no` |
 | `turn` | 0, 90, 180 or 270 about its 0,0, after mirroring. 90 takes x,y to -y,x | 0 |
+| `whole` | `yes` finishes each copy before starting the next | `no` |
 
 A step may be zero or negative, and neither turning nor mirroring changes it. Each part's copies are
 numbered row by row, going on through its place lines. A job may have several parts, and ordinary
@@ -112,6 +113,24 @@ clashes, the gap and repeats are judged on the copies, as if they were written o
 line, which gets only the first such refusal.
 
     line 6: the cut coaster[2].edge crosses or touches the cut coaster[1].edge on line 6
+
+## Finishing one copy at a time
+
+The order above works on two other coasters before it cuts out the first. If you may have to stop early,
+add `whole=yes`, as examples/whole.job does:
+
+    place coaster 5,5 copies=4,across=2,step=95x95,whole=yes
+
+Each copy's steps then come one after another, with no other step between them, and the line's copies
+run in the order of their numbers. So wherever you stop, at most one whole copy is half made. Ordinary
+outlines and other lines' copies may come before, between or after them. Travel is still kept short,
+though it may take longer, and no outline's place, size or settings change.
+
+A piece is still never cut free before the work on it is done. If no order can do both, the job is
+refused. That happens when a later copy marks an earlier one's piece, say, or when another cut has
+to run between two of a copy's own. Move the outlines, or leave out `whole=yes`.
+
+    line 6: whole=yes leaves no safe order, since the score tag[2].band, drawn on line 4, has to run before the cut tag[1].edge
 
 ## Writing a card
 
@@ -161,6 +180,7 @@ faulty. Other comments end nothing, so a single operation can be commented out.
   with that name. Each has the part's outlines, with their lines, operations and settings, and with
   their corners and centers mirrored, turned and moved as the line says. That changes no distance
   or radius. Copies are named and numbered as above, and a place line that makes none uses no numbers.
+  `whole=yes` changes none of this. It marks just that line's outlines as whole, each with its own copy.
   All that follows holds for copies as it does for other outlines.
 - *The card.* Its materials are just those that it lists. Each operation's limits and defaults are
   those written under that material, and no such line is passed over or overruled. No operation
@@ -179,6 +199,7 @@ faulty. Other comments end nothing, so a single operation can be commented out.
 - *The report.* A run order is made only for an approved job, from all of its outlines, and from the
   two files that were named. Each step has one row, whose cells have its outline's name, line,
   operation, power, speed and passes under those headings. A refused job gets only its refusals.
+  An approved job can be refused after all only if it has whole copies.
 
 **Checked on every run.** Each check is proved to mean what's said here. If one failed, the program
 would stop with 101 and print no order.
@@ -186,6 +207,8 @@ would stop with 101 and print no order.
   between the commas. The proofs about options rest on this check, since nothing is proved about C.
 - The order has each outline exactly once, and puts nothing after the cut of a piece that it was
   found to lie on. This check shares its geometry with the code that makes the order.
+- No other step comes between a whole copy's steps, and each line's whole copies run in the order of
+  their numbers. After any step, at most one whole copy is half made.
 
 **Only tested**
 - The rest of the geometry: lines that meet between whole micrometers, that lines which are apart
@@ -203,12 +226,14 @@ would stop with 101 and print no order.
 - Which lines of a card end a material, and that a card has just one machine line.
 - That a missing name or a lost space never changes an outline's shape. The proofs take a line's
   second word as its name.
-- That a safe order is always found, and that it's short. It isn't always the shortest.
+- That a safe order is always found if there is one, and that it's short. It isn't always the shortest.
+- That whole copies are refused only if they leave no safe order, and which lines are named. A model
+  judges generated jobs whose copies lie on one another.
 - That every refusal is printed, and that an unreadable file or a faulty card exits with 2.
 - Line endings other than LF, the card's travel and spacing, the estimate, the report's Material
   line, its Step and Start columns, laying the cells out as a table, and the wording of refusals.
 
 A job of 10,000 outlines takes about a second, and one of 50,000 about half a minute. A map of 200
-nested contours, with 2,000 corners each, takes about a second. A bed and a gap add little.
-Copies take about the time and memory of the same outlines written out, so a short file can be a large
-job: 10,000 copies of a polygon with 2,000 corners take 7 seconds and 2.7 GB.
+nested contours, with 2,000 corners each, takes about a second. A bed, a gap and whole copies add
+little. Copies take about the time and memory of the same outlines written out, so a short file can be a
+large job: 10,000 copies of a polygon with 2,000 corners take 7 seconds and 2.7 GB.

@@ -27,6 +27,9 @@ diff "$examples/tag.out" out
 expect_exit 0 "$PROGRAM" "$examples/shop.card" "$examples/coasters.job"
 diff "$examples/coasters.out" out
 
+expect_exit 0 "$PROGRAM" "$examples/shop.card" "$examples/whole.job"
+diff "$examples/whole.out" out
+
 expect_exit 1 "$PROGRAM" "$examples/shop.card" "$examples/slips.job"
 expect_text out 'line 4: unknown option "pases"'
 
