@@ -169,50 +169,55 @@ faulty. Other comments end nothing, so a single operation can be commented out.
 
 ## How sure it is
 
+The main rule, that no piece is cut free before the work on it is done, is checked on every run.
+Finding what lies on a piece is only tested. All that's said here of outlines holds for copies too.
+
 **Proved**
 - *The job.* Each outline has the name, shape, operation, power, speed and passes that are written on
-  its own line. Every line with words on it, but for part, end and place lines, becomes an outline,
-  the material or a refusal, and none becomes two outlines. A line with an unknown, repeated or
-  valueless option, or a value that can't be read, is refused.
-- *Parts.* What runs is each outline that's outside the parts, and each outline of each copy, once.
-  Unless the job is refused, every outline that's drawn runs, either itself or in a copy.
+  its own line. A line that isn't an outline, a comment, or a material, part, end or place line is
+  refused. So is one with an unknown, repeated or valueless option, or a value that can't be read.
+- *Parts.* A job's outlines are those outside its parts, and those of each copy, once each. Unless the
+  job is refused, every outline that's drawn is among them, either itself or in a copy.
 - *Copies.* A place line is refused, or makes just as many copies as it says, of the part above it
-  with that name. Each has the part's outlines, with their lines, operations and settings, and with
-  their corners and centers mirrored, turned and moved as the line says. That changes no distance
-  or radius. Copies are named and numbered as above, and a place line that makes none uses no numbers.
-  `whole=yes` changes none of this. It marks just that line's outlines as whole, each with its own copy.
-  All that follows holds for copies as it does for other outlines.
+  with that name. Each has the part's outlines at the same size, with their operations and settings,
+  mirrored, turned and moved as the line says. `whole=yes` changes none of this, and applies to just
+  that line's copies.
+- *Numbers.* A place line's copies are numbered row by row. A part's numbers start at 1, and none is
+  skipped or used twice. That an earlier line gets the lower numbers is only tested.
 - *The card.* Its materials are just those that it lists. Each operation's limits and defaults are
-  those written under that material, and no such line is passed over or overruled. No operation
-  comes after a line that was found to end its material.
-- *Approval.* A job is approved exactly when it has outlines, no line was faulty, its material is
-  listed, the card allows every outline's operation and settings, and no outline that would run was
-  found to leave the bed, to be a cut that meets or is too near another, or to repeat a mark. Each
-  outline keeps the settings that it asked for, and a default fills only what was left out.
+  those written under that material, and no such line is passed over or overruled. A card is faulty
+  if an operation comes after a line that was found to end its material.
+- *Approval.* A job gets a run order only if it has outlines, its material is listed, and the card
+  allows every outline's operation and settings. Each outline keeps the settings that it asked for,
+  and a default fills only what was left out.
 - *The bed.* No approved outline leaves the bed that's written on the card's machine line.
-- *The gap.* No point of an approved cut is nearer to another cut than the gap that's written there,
-  even between whole micrometers.
+- *The gap.* If that line gives a gap, no two approved cuts cross, touch or come nearer than it anywhere.
+- *Crossing cuts.* With no gap, two cuts are refused if they share a point whose X and Y are whole
+  micrometers. Circles and slanted lines mostly cross between such points, and that's only tested.
 - *Repeats.* No approved job has two scores, or two engravings, of the same shape.
-- *Geometry.* Two cuts that pass through the same point are never approved, if that point is on whole
-  micrometers. The bounding boxes that speed up the search never change which outlines are found to
-  meet, or to lie on a piece.
-- *The report.* A run order is made only for an approved job, from all of its outlines, and from the
-  two files that were named. Each step has one row, whose cells have its outline's name, line,
-  operation, power, speed and passes under those headings. A refused job gets only its refusals.
-  An approved job can be refused after all only if it has whole copies.
+- *Refusals.* A job is refused only if it was found to have a faulty line or to break a rule above,
+  or else if it has whole copies, which may leave no safe order.
+- *The report.* It's made from the two files that were named. A refused job gets only its refusals.
+  In a run order, each step has one row, with its outline's name, line, operation, power, speed and
+  passes under those headings.
+
+These proofs cover a card's `bed`, `gap` and defaults only where their names are spelled right. A
+misspelled one does make the card faulty, but that isn't proved.
 
 **Checked on every run.** Each check is proved to mean what's said here. If one failed, the program
 would stop with 101 and print no order.
 - Each answer from glibc's `getsubopt`, which runs in a sandbox, has just the items that were written
   between the commas. The proofs about options rest on this check, since nothing is proved about C.
-- The order has each outline exactly once, and puts nothing after the cut of a piece that it was
-  found to lie on. This check shares its geometry with the code that makes the order.
+- The order has each of the job's outlines exactly once.
+- Nothing runs after the cut of a piece that it was found to lie on. This check shares its geometry
+  with the code that makes the order, so it wouldn't catch a slip there. The bounding boxes that speed
+  up the search are proved never to change what's found.
 - No other step comes between a whole copy's steps, and each line's whole copies run in the order of
   their numbers. After any step, at most one whole copy is half made.
 
 **Only tested**
-- The rest of the geometry: lines that meet between whole micrometers, that lines which are apart
-  aren't found to meet, what lies inside an outline, and whether a polygon touches itself. A model
+- The rest of the geometry: what lies inside an outline, lines that meet between whole micrometers,
+  that lines which are apart aren't found to meet, and whether a polygon touches itself. A model
   that shares none of that code judges generated circles, rectangles and polygons, both in pairs and
   as whole run orders.
 - That an outline on the bed, cuts that leave the gap and marks that differ aren't refused, and which
