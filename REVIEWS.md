@@ -64,3 +64,81 @@ Each of these was tried, and follows README.md and NOTES.md, but could hurt a me
 - Misspelled, repeated and empty options, huge numbers, keywords as names, control characters,
   no-break spaces, and text that isn't UTF-8.
 - Files that are empty, cut short, doubled, swapped, linked or piped in, and output to a full disk.
+
+## 2027-01-08, at 3a0979e
+
+This second review looked where the first didn't. It found two more bugs, both in speed, and neither
+needs `whole=yes`. It saw no wrong answer and no panic. The code hasn't changed, so the first review's
+bug is still open.
+
+### Bug 1: an engraved spiral takes minutes to check, most of all in a batch
+
+A photo is often engraved as one long spiral band. This job puts a band of 60 turns, with a corner at
+each half degree, on the ticket's 24 coasters. It has 48 outlines, and fits a bed of 600 x 400 mm.
+
+    spiral() { awk -v turns=$1 -v per=$2 -v size=$3 'BEGIN {
+      n = turns * per; printf "polygon picture"
+      for (k = 0; k < 2 * n; k++) {
+        t = (k < n ? k : 2 * n - 1 - k) / per; a = 6.283185307 * t
+        r = 2 + size * (t + (k < n ? 0.5 : 0)) / turns
+        printf " %.3f,%.3f", r * cos(a), r * sin(a)
+      }
+      print " op=engrave" }'; }
+    { printf 'material plywood-3mm\npart c\ncircle edge 0,0 45 op=cut\n'; spiral 60 720 40
+      printf 'end\nplace c 50,50 copies=24,across=6,step=95x95\n'; } > tmp/spiral.job
+    time tmp/main examples/shop.card tmp/spiral.job
+
+**The right answer** is a run order in a few seconds. 24 copies of a wavy ring with as many corners,
+86,400, take 2.6 s. README.md gives about a second for 400,000 corners in nested contours, and
+7 seconds for 20 million in copies. This job has 2 million.
+
+**The program** printed its run order after 119 s. Other spirals show it too:
+
+| Job | Corners drawn | Time |
+|-|-|-|
+| The 24 coasters, with `spiral 40 360 40` | 28,800 | 17 s |
+| Just a material line and `spiral 100 720 190` | 144,000 | 21 s |
+| Just a material line and `spiral 150 1440 190` | 432,000 | 159 s, against 2.3 s for a wavy ring |
+
+### Bug 2: parts in long columns or rows can take about 90 times as long
+
+    printf '%s\n' 'material plywood-3mm' 'part p' 'rect e 0,0 3,2 op=cut' 'circle a 2,1 0.3 op=cut' \
+      end 'place p 0,0 copies=5000,across=1,step=4x3' > tmp/column.job
+    time tmp/main examples/shop.card tmp/column.job
+
+**The right answer** is a run order in about a second, which is what README.md gives for 10,000
+outlines. The same tags take 1.3 s with `across=70`, and this column takes 2.3 s with `whole=yes`.
+So it's the reverse of the first review's bug.
+
+**The program** printed its run order after 123 s. Half as many copies took 30 s.
+
+That column is 15 m long, so it would take a roll. On sheets, the worst was about 12 s. With
+`across=13,step=20x3` the job fits on 250 x 1200 mm, and takes 10 s.
+
+### For the owner to decide
+
+1. **Named coasters can still be left six at a time, even with `whole=yes`.** Take README.md's coaster,
+   placed at 5,5 with `copies=24,across=6,step=95x95,whole=yes`. Names differ, so they can't be in the
+   part. Write them as ordinary outlines: `rect name 30,20 60,30 op=engrave`, and so on at the same
+   step. Steps 19 to 24 then engrave the names on coasters 12 down to 7, before any of those is cut.
+   The ticket allows that, but it's the very loss that the ticket describes. Should work that lies on
+   just one whole copy run right before that copy?
+2. **A card that's cut short within a number can change a default.** If its last line is
+   `cut power=40..90,speed=1..30,passes=1..3 defaults power=70,passes=1,speed=12` and loses the final 2,
+   cuts are approved at 1 mm/s. Refusing a final comma, as the first review asks, wouldn't catch this.
+   Should a card have to end with a line ending?
+
+### What was tried
+
+- About 25 jobs with detailed art: spirals, sunbursts, and rings, hatching or outlines of 200,000 corners
+  over 10,000 holes. Apart from spirals, the slowest took 16 s, with 400 engravings on top of each other.
+- 530 random layouts of about 10,000 outlines, without `whole=yes`, for their time. Most took under
+  3 s. All 13 that took over 15 s were at most three parts wide.
+- 3,000 random batches, each with and without `whole=yes`, against a separate sum of each step's
+  seconds, the travel and the estimate. All agreed. In 17, travel was longer without the option, by
+  26% at worst, which README.md allows.
+- The sandbox for the C code: starting through a link or the PATH, with no environment, with closed
+  standard streams, with few file handles or with its `.foreign` folder missing, 60 runs at once, a pause
+  of 35 s, and lists of options of 5 MB. Each gave the right answer or a clear error.
+- Cards with a misspelled `bed`, `gap` or default, or a repeated `gap`, which were all refused, and
+  outlines with Japanese, Hebrew and accented names.
