@@ -252,6 +252,40 @@ test "an operation that has lost its material line makes the card faulty" with s
   })
 }
 
+test "a card that's cut short within its last line gives no verdict" with scenarios {
+  machine = "machine travel=200,spacing=0.1,"
+  ply = "material ply\n  cut power=40..90,speed=1..30,passes=1..3 defaults power=70,passes=1,speed="
+
+  // The first has lost the 2 of its speed, and the second its bed and gap.
+  (card, line) = each(("{machine}\n{ply}1", 3), ("{ply}12\n\n{machine}", 4))
+  with_tool(() => {
+    write_file("card", card)
+    write_file("job", "material ply\nrect a 0,0 890,10 op=cut\n")
+    expect run_command("card job") == CommandResult {
+      exit_code: 2,
+      stderr: "lasercheck: the card can't be used: "
+        + "line {line}: this line has no line ending, so the card may have been cut short\n",
+    }
+  })
+}
+
+test "a card may end with CR, and a job needs no final line ending" {
+  card = cards.read(
+    "machine travel=200,spacing=0.1,\rmaterial ply\r"
+      + "  cut power=40..90,speed=1..30,passes=1..3 defaults power=70,passes=1,speed=12\r"
+  )
+
+  expect judge(card, "material ply\nrect a 0,0 10,10 op=cut").report.lines() == [
+    "Material: ply",
+    "",
+    "Step  Outline  Line  Operation  Power  Speed  Passes  Start  Seconds",
+    "   1  a           2  cut           70     12       1  0,0        3.3",
+    "",
+    "Travel: 0.0 mm in 0.0 s",
+    "Estimated time: 3 s",
+  ]
+}
+
 // The report on these outlines, which begin at line 2, for a machine with these further options.
 fn report_on(limits: Str, outlines: [Str]) -> CommandResult {
   card = cards.read(shop.replace("spacing=0.1", "spacing=0.1,{limits}"))
