@@ -154,6 +154,9 @@ pub fn read(text: Str) -> Card {
     }
   }
 
+  // A last line that isn't ended may have lost anything, so no such card is used.
+  claim if succeeds { statements.with_line_feeds(text).ends_with("\n") }
+
   var draft = Draft {}
   written = statements.split(text)
   lines = statements.with_line_feeds(text).lines()

@@ -196,6 +196,35 @@ fn printed_rows(report: Str, wanted: [Str]) -> List<List<Text>> {
   rows[1..].map(row => columns.map(column => Text(row[column])))
 }
 
+const line_endings: List<Text> = [
+  "\n",
+  "\r\n",
+  "\r",
+  "\u{b}",
+  "\u{c}",
+  "\u{85}",
+  "\u{2028}",
+  "\u{2029}",
+]
+
+// A job is judged by the machine, and by the recipes that it uses. It's refused if one is missing.
+test "a card that's cut short anywhere is faulty, or only lacks whole recipes" (seed: u64) {
+  var rng = random.new(seed)
+  var lines = ModelCard.draw(edit rng).text.lines()[1..].map(line => Text(line))
+  lines.insert(rng.below(lines.size + 1), "machine travel=200,spacing=0.1,gap=0.25,bed=600x400")
+  text = lines.map(line => line + line_endings[rng.below(line_endings.size)]).join("")
+  full = cards.read(text)
+  for size in 0..text.size {
+    short = cards.read(text.first_bytes(size)) catch _ { continue }
+    expect short.machine == full.machine
+    for name, material in short.materials {
+      for operation, recipe in material.recipes {
+        expect full.materials.get(name)?.recipes.get(operation) == recipe
+      }
+    }
+  }
+}
+
 test "just the lines that a model refuses are refused, and the rest print their own settings" (
   seed: u64,
 ) {
