@@ -24,6 +24,8 @@
 12. No outline that I draw is silently left out.
 13. If I stop a run after any step, at most one of the copies that I asked for whole is half made.
 14. Asking for whole copies never changes an outline's place, size or settings.
+15. Cutting a good card short never gets a job approved that the full card refuses, and never
+    changes a setting.
 
 ## Other rules
 - A mark that crosses or touches a cut runs before it, and so does an engraving that covers its piece.

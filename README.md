@@ -158,6 +158,10 @@ A material's lines end at a blank line, or at a comment line whose first word is
 `# material acrylic`. An operation after that, and before the next material line, makes the card
 faulty. Other comments end nothing, so a single operation can be commented out.
 
+A card's last line has to have a line ending, even if it's only a comment or spaces. A job's needn't.
+
+    lasercheck: the card can't be used: line 3: this line has no line ending, so the card may have been cut short
+
 ## What goes unnoticed
 
 - A material line that's deleted, with no blank line above it. Its operations pass to the material
@@ -165,6 +169,7 @@ faulty. Other comments end nothing, so a single operation can be commented out.
 - Marks that share only part of a line, or that trace one line with different corners.
 - A narrow gap within one polygon.
 - A job file that was cut short.
+- A card that was cut just after a line ending. It lacks whole lines, so it can only refuse more jobs.
 - An outline that's meant for a part, but is written after its `end`. It runs once, where it's drawn.
 
 ## How sure it is
@@ -186,7 +191,8 @@ Finding what lies on a piece is only tested. All that's said here of outlines ho
   skipped or used twice. That an earlier line gets the lower numbers is only tested.
 - *The card.* Its materials are just those that it lists. Each operation's limits and defaults are
   those written under that material, and no such line is passed over or overruled. A card is faulty
-  if an operation comes after a line that was found to end its material.
+  if an operation comes after a line that was found to end its material, or if its last line was
+  found to have no ending.
 - *Approval.* A job gets a run order only if it has outlines, its material is listed, and the card
   allows every outline's operation and settings. Each outline keeps the settings that it asked for,
   and a default fills only what was left out.
@@ -229,6 +235,8 @@ would stop with 101 and print no order.
 - That each faulty part, end or place line is refused for its first fault, the limit of 10,000
   outlines, and that a fault is reported once however many copies have it.
 - Which lines of a card end a material, and that a card has just one machine line.
+- That a card which is cut short is faulty, or has the same machine, limits and defaults as far as
+  it goes. Generated cards are cut at every byte.
 - That a missing name or a lost space never changes an outline's shape. The proofs take a line's
   second word as its name.
 - That a safe order is always found if there is one, and that it's short. It isn't always the shortest.

@@ -178,6 +178,11 @@ pub fn read(text: Str) -> Card {
   }
 
   machine = draft.machine else fail Refusal { line: none, message: "there's no machine line" }
+  if not statements.with_line_feeds(text).ends_with("\n") {
+    message = "this line has no line ending, so the card may have been cut short"
+    fail Refusal { line: lines.size, message }
+  }
+
   Card { machine, materials: draft.materials }
 }
 

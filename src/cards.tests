@@ -34,8 +34,8 @@ test "a card has one whole machine line" {
 
 test "the bed's sides and the gap are lengths above zero" {
   machine = "machine travel=200,spacing=0.1"
-  expect read("{machine},bed=6e2x0.001").machine.bed == Bed { width: 600_000, height: 1 }
-  expect read("{machine},gap=0.20").machine == Machine { travel: 200, spacing: 0.1, gap: 200 }
+  expect read("{machine},bed=6e2x0.001\n").machine.bed == Bed { width: 600_000, height: 1 }
+  expect read("{machine},gap=0.20\n").machine == Machine { travel: 200, spacing: 0.1, gap: 200 }
   expect complaint("{machine},bed=600") == `line 1: expected bed=WIDTHxHEIGHT, but found "600"`
   expect complaint("{machine},bed=1x1,bed=1x1") == "line 1: bed is given more than once"
 
@@ -54,7 +54,7 @@ test "nothing is listed twice, or under no material" {
 }
 
 test "a recipe has all its limits, and defaults within them" {
-  expect complaint("{top}cut {limits}") is none
+  expect complaint("{top}cut {limits}\n") is none
   expect complaint("{top}cut power=40..90,speed=5..30")
     == "line 3: power, speed and passes all need limits"
   expect complaint("{top}cut power=90..40,speed=5..30,passes=1")
@@ -80,6 +80,21 @@ test "each setting's range has to rise, and to hold its default" {
     == "line 3: {default} is beyond the card's limits of {range}"
 }
 
+test "the last line needs an ending whatever it holds, but any other fault comes first" {
+  ending = each("\n", "\r\n", "\r", "\u{b}", "\u{c}", "\u{85}", "\u{2028}", "\u{2029}")
+  card = top.replace("\n", ending)
+  for last in ["cut {limits}", "material ash", "# the end", " ", "\t"] {
+    expect complaint(card + last)
+      == "line 3: this line has no line ending, so the card may have been cut short"
+    expect complaint(card + last + ending) is none
+  }
+
+  expect complaint("{card}cut power=4") == "line 3: power, speed and passes all need limits"
+  expect complaint("{card}material oak{ending}#") == "line 3: oak is listed more than once"
+  expect complaint("material oak{ending}# machine") == "there's no machine line"
+  expect complaint("") == "there's no machine line"
+}
+
 const endings: List<Text> = ["\n", "\r\n", "\r", "\u{2028}"]
 
 const comment_marks: List<Text> = ["#", "# ", "## ", "  #\t", "# # ", "#\u{a0}"]
@@ -95,8 +110,9 @@ test "commenting out any lines of a card never allows anything new" (seed: u64) 
     }
   }
 
+  lines.push("")  // This ends the last line.
   whole = read(lines.join("\n"))
-  for edit line in lines[1..] {
+  for edit line in lines[1..lines.size - 1] {
     if rng.below(3) == 0 { line = comment_marks[rng.below(comment_marks.size)] + line }
   }
 
@@ -143,6 +159,7 @@ test "a card is faulty at just the first operation that's below its material's e
     }
   }
 
+  lines.push("")  // This ends the last line.
   fault = complaint(lines.join(endings[rng.below(endings.size)]))
   expect fault.map(message => Text(message.cut(':').0)) == stray
 }

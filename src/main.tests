@@ -397,7 +397,7 @@ test "a job may fill the bed and leave just the gap, on a card with an operation
       "material ply",
       "  cut power=40..90,speed=5..30,passes=1..3 defaults power=70,speed=12,passes=1",
       "  # engrave power=10..50,speed=100..400,passes=1",
-      "  score power=5..30,speed=50..200,passes=1..2 defaults power=15,speed=100,passes=1",
+      "  score power=5..30,speed=50..200,passes=1..2 defaults power=15,speed=100,passes=1\n",
     ].join("\n")
   )
 
@@ -429,7 +429,7 @@ fn batch_report(limits: Str, lines: [Str]) -> CommandResult {
       "material ply",
       "  cut power=40..90,speed=5..30,passes=1..3 defaults power=70,speed=12,passes=1",
       "  score power=5..30,speed=50..200,passes=1..2 defaults power=15,speed=100,passes=1",
-      "  engrave power=10..50,speed=100..400,passes=1..2 defaults power=25,speed=300,passes=1",
+      "  engrave power=10..50,speed=100..400,passes=1..2 defaults power=25,speed=300,passes=1\n",
     ].join("\n")
   )
 
