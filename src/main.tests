@@ -754,6 +754,111 @@ test "whole follows the rules of the other options" {
     ])
 }
 
+test "each name runs right before its coaster" {
+  expect batch_report("", [
+    "part coaster",
+    "  circle edge 45,45 45 op=cut",
+    "  rect logo 30,35 60,55 op=engrave",
+    "end",
+    "place coaster 5,5 copies=4,across=2,step=95x95,whole=yes",
+    "rect name1 30,20 60,30 op=engrave",
+    "rect name2 125,20 155,30 op=engrave",
+    "rect name3 30,115 60,125 op=engrave",
+    "rect name4 125,115 155,125 op=engrave",
+  ])
+    == approved([
+      "Step  Outline          Line  Operation  Power  Speed  Passes  Start    Seconds",
+      "   1  name1               7  engrave       25    300       1  30,20       10.0",
+      "   2  coaster[1].logo     4  engrave       25    300       1  35,40       20.0",
+      "   3  coaster[1].edge     3  cut           70     12       1  95,50       23.6",
+      "   4  name2               8  engrave       25    300       1  125,20      10.0",
+      "   5  coaster[2].logo     4  engrave       25    300       1  130,40      20.0",
+      "   6  coaster[2].edge     3  cut           70     12       1  190,50      23.6",
+      "   7  name3               9  engrave       25    300       1  30,115      10.0",
+      "   8  coaster[3].logo     4  engrave       25    300       1  35,135      20.0",
+      "   9  coaster[3].edge     3  cut           70     12       1  95,145      23.6",
+      "  10  name4              10  engrave       25    300       1  125,115     10.0",
+      "  11  coaster[4].logo     4  engrave       25    300       1  130,135     20.0",
+      "  12  coaster[4].edge     3  cut           70     12       1  190,145     23.6",
+      "",
+      "Travel: 619.4 mm in 3.1 s",
+      "Estimated time: 3 min 37 s",
+    ])
+}
+
+test "each of 24 names runs right before its coaster, though the next name is nearer" {
+  names = List.filled_by(24, i => {
+    (x, y) = (i % 6 * 95, i / 6 * 95)
+    "rect name{i + 1} {x + 30},{y + 20} {x + 60},{y + 30} op=engrave"
+  })
+
+  report = batch_report("", [
+    "part coaster\ncircle edge 45,45 45 op=cut\nrect logo 30,35 60,55 op=engrave\nend",
+    "place coaster 5,5 copies=24,across=6,step=95x95,whole=yes",
+    names.join("\n"),
+  ])
+
+  expect printed_rows(report.stdout, ["Outline"]).map(row => row[0].cut('.').0).join(" ")
+    == List.filled_by(24, i => "name{i + 1} coaster[{i + 1}] coaster[{i + 1}]").join(" ")
+}
+
+test "a copy that isn't whole may be a whole copy's extra work" {
+  expect batch_report("", [
+    "part tag",
+    "  rect edge 0,0 30,20 op=cut",
+    "  circle hole 5,5 2 op=cut",
+    "end",
+    "part stamp",
+    "  circle ring 0,0 3 op=score",
+    "end",
+    "place tag 210,10 copies=3,step=-100x0,whole=yes",
+    "place stamp 30,20 copies=3,step=100x0",
+  ])
+    == approved([
+      "Step  Outline        Line  Operation  Power  Speed  Passes  Start   Seconds",
+      "   1  stamp[3].ring     7  score         15    100       1  233,20      0.2",
+      "   2  tag[1].hole       4  cut           70     12       1  217,15      1.0",
+      "   3  tag[1].edge       3  cut           70     12       1  210,10      8.3",
+      "   4  stamp[2].ring     7  score         15    100       1  133,20      0.2",
+      "   5  tag[2].hole       4  cut           70     12       1  117,15      1.0",
+      "   6  tag[2].edge       3  cut           70     12       1  110,10      8.3",
+      "   7  stamp[1].ring     7  score         15    100       1  33,20       0.2",
+      "   8  tag[3].hole       4  cut           70     12       1  17,15       1.0",
+      "   9  tag[3].edge       3  cut           70     12       1  10,10       8.3",
+      "",
+      "Travel: 465.2 mm in 2.3 s",
+      "Estimated time: 31 s",
+    ])
+}
+
+test "work on two whole copies is the extra work of neither, and nor is a cut around them" {
+  expect batch_report("", [
+    "part tag",
+    "  rect edge 0,0 30,20 op=cut",
+    "  circle hole 5,5 2 op=cut",
+    "end",
+    "place tag 110,10 copies=2,step=-100x0,whole=yes",
+    "rect band 35,26 115,28 op=score",
+    "circle window 28,18 3 op=cut",
+    "circle dot 128,18 3 op=engrave",
+    "rect frame 2,2 150,40 op=cut",
+  ])
+    == approved([
+      "Step  Outline      Line  Operation  Power  Speed  Passes  Start   Seconds",
+      "   1  band            7  score         15    100       1  35,26       1.6",
+      "   2  dot             9  engrave       25    300       1  131,18      0.9",
+      "   3  tag[1].hole     4  cut           70     12       1  117,15      1.0",
+      "   4  tag[1].edge     3  cut           70     12       1  110,10      8.3",
+      "   5  window          8  cut           70     12       1  31,18       1.6",
+      "   6  tag[2].hole     4  cut           70     12       1  17,15       1.0",
+      "   7  tag[2].edge     3  cut           70     12       1  10,10       8.3",
+      "   8  frame          10  cut           70     12       1  2,2        31.0",
+      "",
+      "Travel: 276.5 mm in 1.4 s",
+      "Estimated time: 55 s",
+    ])
+}
+
 fn no_safe_order(line: Int, work: Str, drawn_on: Int, piece: Str) -> Text {
   "line {line}: whole=yes leaves no safe order, since the {work}, drawn on line {drawn_on}, "
     + "has to run before the cut {piece}"
@@ -765,6 +870,13 @@ test "whole copies are refused if a later one marks an earlier one, but not the 
     == refused([no_safe_order(6, "score tag[2].band", 4, "tag[1].edge")])
   expect batch_report("", [part, "place tag 0,0 copies=3,step=-40x0"]).exit_code == 0
   expect batch_report("", [part, "place tag 0,0 copies=3,step=40x0,whole=yes"]).exit_code == 0
+}
+
+test "whole copies are refused if a background bleeds onto the copy before" {
+  expect batch_report("", [
+    "part p\nrect e 0,0 10,10 op=cut\nrect bg -1,-1 11,11 op=engrave\nend",
+    "place p 5,5 copies=2,step=11x0,whole=yes",
+  ]) == refused([no_safe_order(6, "engrave p[2].bg", 4, "p[1].e")])
 }
 
 test "a whole copy is refused if another cut has to run between two of its own" {
