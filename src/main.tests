@@ -1107,7 +1107,7 @@ fn has_safe_order(tasks: [ModelTask]) -> Bool {
   tasks.is_empty()
 }
 
-test "whole copies run safely, in turn and unchanged, and are refused only if they can't" (
+test "whole copies run safely, in turn, unchanged and right after their extra work, if they can" (
   seed: u64,
 ) {
   var rng = random.new(seed), whole_lines = List<Int>()
@@ -1138,13 +1138,28 @@ test "whole copies run safely, in turn and unchanged, and are refused only if th
   }
 
   var last_steps = Map<Int, Int>()
-  for task in job.tasks(whole_lines) {
+  tasks = job.tasks(whole_lines)
+  for task in tasks {
     line = task.whole_line else continue
     steps = task.outlines.map(outline => outline.step_in(names)).sorted()
     expect steps.last() == steps[0] + steps.size - 1
     if last_steps.get(line) is some(last) { expect last < steps[0] }
     last_steps[line] = steps[steps.size - 1]
+
+    extra = task.extra_work(tasks).map(outline => outline.step_in(names)).sorted()
+    expect extra == List.filled_by(extra.size, i => steps[0] - extra.size + i)
   }
+}
+
+fn ModelTask.waits_for(self, work: ModelOutline) -> Bool {
+  @outlines.any(piece => work.burns(piece))
+}
+
+// What's in no whole copy, and has to run before a cut of this one and of no other.
+fn ModelTask.extra_work(self, tasks: [ModelTask]) -> List<ModelOutline> {
+  whole = tasks.filter(task => task.whole_line is not none)
+  others = tasks.filter(task => task.whole_line is none).flat_map(task => task.outlines)
+  others.filter(work => @waits_for(work) and whole.count(task => task.waits_for(work)) == 1)
 }
 
 fn ModelOutline.step_in(self, names: [Text]) -> Int {

@@ -16,6 +16,11 @@ pub type Plan { pub readonly outlines: List<Outline>, pub readonly order: List<S
   claim takes_copies_in_turn(@order.map(index => @outlines[index].whole_copy))
   claim half_makes_at_most_one(@order.map(index => @outlines[index].whole_copy))
 
+  // Those two also hold counting each copy's extra work, which comes before the copy's own.
+  claim takes_copies_in_turn(@order.map(index => owner(@outlines[index], @outlines)))
+  claim half_makes_at_most_one(@order.map(index => owner(@outlines[index], @outlines)))
+  claim does_extra_work_first(@order, @outlines)
+
 spec fn runs_each_once(order: [Size], count: Int) -> Bool {
   order.size == count
     and (every index in order { index < count })
@@ -38,6 +43,33 @@ spec fn lands_on_piece(work: Outline, piece: Outline) -> Bool {
     and (parts_meet(work.shape, piece.shape)
       or piece.shape.surrounds(work.shape.start)
       or (work.operation == :engrave and work.shape.surrounds(piece.shape.start)))
+}
+
+// The whole copy that the work is in, or else the only one that it has to precede a cut of.
+spec fn owner(work: Outline, outlines: [Outline]) -> WholeCopy? {
+  if work.whole_copy is not none { return work.whole_copy }
+  first = try outlines.first_where(piece => is_on_whole_copy(work, piece))
+  is_only = every piece in outlines {
+    if is_on_whole_copy(work, piece) { piece.whole_copy == first.whole_copy }
+  }
+
+  if is_only { first.whole_copy } else { none }
+}
+
+spec fn is_on_whole_copy(work: Outline, piece: Outline) -> Bool {
+  piece.whole_copy is not none and lands_on_piece(work, piece)
+}
+
+// Once a whole copy has had its first step, none of its extra work is left.
+spec fn does_extra_work_first(order: [Size], outlines: [Outline]) -> Bool {
+  every late in 0..order.size {
+    every early in 0..late {
+      if outlines[order[early]].whole_copy is some(begun)
+          and outlines[order[late]].whole_copy is none {
+        owner(outlines[order[late]], outlines) != begun
+      }
+    }
+  }
 }
 
 // `steps` has the whole copy, if any, that each step of an order works on. No other step comes
