@@ -5,8 +5,9 @@ import ./geometry { Point, squared_distance }
 const neighbor_count = 10
 
 // `followers` has the indexes of the stops that have to come after this one. No other stop comes
-// between those that share a `group`, which is the index of one of them.
-pub data Stop { point: Point, followers: List<Size>, group: Size? = none }
+// between those that share a `group`, which is the index of one of them. A group's leading stops
+// come before all its others. Each has to have a follower among those, and may not follow any.
+pub data Stop { point: Point, followers: List<Size>, group: Size? = none, is_leading: Bool = false }
 
 fn Stop.is_grouped_with(self, other: Stop) -> Bool { @group is not none and @group == other.group }
 
@@ -34,12 +35,19 @@ fn nearest_first(origin: Point, stops: [Stop]) -> List<Size> {
     if count == 0 { ready.push(index) }
   }
 
-  var left = List.filled(stops.size, 0)  // How many of each group's stops are still to come.
+  // How many of each group's stops are still to come, and how many of those are leading.
+  var left = List.filled(stops.size, 0), leading_left = List.filled(stops.size, 0)
   for stop in stops {
-    if stop.group is some(group) { left[group] += 1 }
+    group = stop.group else continue
+    left[group] += 1
+    if stop.is_leading { leading_left[group] += 1 }
   }
 
   while nearest_allowed(here, ready, stops, stop => {
+    if stop.group is some(group) and leading_left[group] > 0 and not stop.is_leading {
+      return false
+    }
+
     if begun is some(group) and left[group] > 0 { return stop.group == group }
     not (stop.group is some(group) and group_waits[group] > 0)
   }) is some(at) {
@@ -47,7 +55,11 @@ fn nearest_first(origin: Point, stops: [Stop]) -> List<Size> {
     order.push(next)
     here = stops[next].point
     begun = stops[next].group
-    if begun is some(group) { left[group] -= 1 }
+    if begun is some(group) {
+      left[group] -= 1
+      if stops[next].is_leading { leading_left[group] -= 1 }
+    }
+
     for follower in stops[next].followers {
       waiting_for[follower] -= 1
       if waiting_for[follower] == 0 { ready.push(follower) }
@@ -256,10 +268,12 @@ fn Tour.swap_splits_group(self, start: Size, middle: Size, end: Size) -> Bool {
   @bond(start - 1, middle) + @bond(end - 1, start) + @bond(middle - 1, end) < broken
 }
 
-// 1 if two positions have stops of one group, or else 0. A route has the most bonds along its legs
-// when each group is together, so a change splits a group just if it makes fewer than it breaks.
+// Two stops of one group have a bond, and a second if both or neither are leading. A route has the
+// most bonds along its legs when each group is together, and so are both of its sections. So a
+// change splits one just if it makes fewer than it breaks. Followers keep the sections in order.
 fn Tour.bond(self, from: Size, to: Size) -> Int {
-  if to < @order.size and @stops[@order[from]].is_grouped_with(@stops[@order[to]]) { 1 } else { 0 }
+  if to == @order.size or not @stops[@order[from]].is_grouped_with(@stops[@order[to]]) { return 0 }
+  if @stops[@order[from]].is_leading == @stops[@order[to]].is_leading { 2 } else { 1 }
 }
 
 // Whether a stop in start..end has a follower in low..high.

@@ -12,8 +12,13 @@ fn travel(stops: [Stop], order: [Size]) -> F64 {
   total
 }
 
-// Whether the route never comes back to a group that it has left.
+// Whether the route never comes back to a group that it has left, or to a group's leading stops.
 fn keeps_groups(stops: [Stop], order: [Size]) -> Bool {
+  for at in 1..order.size {
+    (stop, previous) = (stops[order[at]], stops[order[at - 1]])
+    if stop.is_leading and previous.group == stop.group and not previous.is_leading { return false }
+  }
+
   var visited = order.map(index => stops[index].group)
   visited.dedup()
   visited.all(group => group is none or visited.count(each => each == group) == 1)
@@ -125,6 +130,56 @@ test "small routes with groups are within 1% of the shortest on average" {
   var found = 0.0, shortest = 0.0
   for seed in 0..100 {
     stops = grouped(scattered(7, u64(seed), 500_000), u64(seed))
+    found += travel(stops, find(origin, stops))
+    shortest += least_travel(stops, [])
+  }
+
+  expect shortest <= found <= shortest * 1.01
+}
+
+// Makes the first few stops of each group lead it, and has its last stop follow them.
+fn with_leaders(take stops: List<Stop>, seed: u64) -> List<Stop> {
+  var rng = random.new(seed +% 1)
+  for group in 0..stops.size {
+    last = stops.find_last_where(stop => stop.group == group) else continue
+    for edit stop in stops[group..group + rng.below(last - group + 1)] {
+      stop.is_leading = true
+      stop.followers.push_unique(last)
+    }
+  }
+
+  stops
+}
+
+test "a group's leading stops come first, though another of its stops is on the way" {
+  stops = [
+    Stop { point: Point { x: 1, y: 0 }, followers: [3], group: 0, is_leading: true },
+    Stop { point: Point { x: 9, y: 0 }, followers: [3], group: 0, is_leading: true },
+    Stop { point: Point { x: 5, y: 0 }, followers: [3], group: 0 },
+    Stop { point: Point { x: 20, y: 0 }, followers: [], group: 0 },
+  ]
+
+  expect nearest_first(origin, stops) == [0, 1, 2, 3] and find(origin, stops) == [0, 1, 2, 3]
+}
+
+test "a route keeps each group's leading stops together, at its start" (
+  count: u8,
+  seed: u64,
+  is_narrow: Bool,
+) {
+  plain = scattered(count % 60, seed, if is_narrow { 3 } else { 500_000 })
+  stops = with_leaders(grouped(plain, seed), seed)
+  order = find(origin, stops)
+  expect order.sorted() == List.filled_by(stops.size, i => Size(i)) and keeps_groups(stops, order)
+  for at, index in order {
+    expect stops[index].followers.all(follower => order[at + 1..].has(follower))
+  }
+}
+
+test "small routes with leading stops are within 1% of the shortest on average" {
+  var found = 0.0, shortest = 0.0
+  for seed in 0..100 {
+    stops = with_leaders(grouped(scattered(7, u64(seed), 500_000), u64(seed)), u64(seed))
     found += travel(stops, find(origin, stops))
     shortest += least_travel(stops, [])
   }
