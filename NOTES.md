@@ -1,10 +1,7 @@
 # Notes
 
 ## Open questions
-- What should happen when `whole=yes` leaves no order that keeps rule 1? A later copy's mark may lie
-  on an earlier copy's piece, or another line's cut may have to run between two of a copy's cuts. For
-  now the job is refused, which keeps both rule 1 and rule 13. It could instead run safely with a
-  warning, and with those copies split up or out of turn.
+None.
 
 ## What must always hold
 1. Everything that I put on a piece is finished before that piece is cut free.
@@ -22,7 +19,8 @@
 11. Placing a part never gets anything approved, or cut free early, that wouldn't be if I wrote it
     out by hand.
 12. No outline that I draw is silently left out.
-13. If I stop a run after any step, at most one of the copies that I asked for whole is half made.
+13. If I stop a run after any step, at most one of the copies that I asked for whole is half made,
+    counting its extra work.
 14. Asking for whole copies never changes an outline's place, size or settings.
 15. Cutting a good card short never gets a job approved that the full card refuses, and never
     changes a setting.
@@ -67,7 +65,8 @@
   part is empty.
 - A place line's X,Y and step are lengths like any other. A later copy's 0,0 may lie beyond the allowed
   lengths, so long as its corners and centers don't.
-- Other work that lies on a whole copy's pieces runs before that copy begins.
+- Other work that lies on a whole copy's pieces runs before that copy begins. If one whole copy lies
+  inside another's cut, work on the inner one's pieces is on both, so it's the extra work of neither.
 - Whether `whole=yes` leaves a safe order is judged only once a job has no other refusal. If it leaves
   none, some copies and outlines wait for each other in a circle, and each place line with a whole
   copy in such a circle is refused once. It may be enough to change one of them.

@@ -122,9 +122,16 @@ add `whole=yes`, as examples/whole.job does:
     place coaster 5,5 copies=4,across=2,step=95x95,whole=yes
 
 Each copy's steps then come one after another, with no other step between them, and the line's copies
-run in the order of their numbers. So wherever you stop, at most one whole copy is half made. Ordinary
-outlines and other lines' copies may come before, between or after them. Travel is still kept short,
-though it may take longer, and no outline's place, size or settings change.
+run in the order of their numbers. Travel is still kept short, though it may take longer, and no
+outline's place, size or settings change.
+
+A whole copy's *extra work* is each outline that's in no whole copy, and has to run before a cut of that
+whole copy and of no other. It may be an ordinary outline, such as a name on one coaster, or be in a
+copy that isn't whole. It all runs together, right before the copy's first step. So wherever you stop,
+at most one whole copy is half made, counting its extra work.
+
+Work that lies on several whole copies just runs at some time before them. Any other outlines and
+copies may come before, between or after them.
 
 A piece is still never cut free before the work on it is done. If no order can do both, the job is
 refused. That happens when a later copy marks an earlier one's piece, say, or when another cut has
@@ -219,7 +226,8 @@ would stop with 101 and print no order.
   with the code that makes the order, so it wouldn't catch a slip there. The bounding boxes that speed
   up the search are proved never to change what's found.
 - No other step comes between a whole copy's steps, and each line's whole copies run in the order of
-  their numbers. After any step, at most one whole copy is half made.
+  their numbers. What was found to be a copy's extra work runs together, right before it. After any
+  step, at most one whole copy is half made, counting that work.
 
 **Only tested**
 - The rest of the geometry: what lies inside an outline, lines that meet between whole micrometers,
@@ -240,8 +248,8 @@ would stop with 101 and print no order.
 - That a missing name or a lost space never changes an outline's shape. The proofs take a line's
   second word as its name.
 - That a safe order is always found if there is one, and that it's short. It isn't always the shortest.
-- That whole copies are refused only if they leave no safe order, and which lines are named. A model
-  judges generated jobs whose copies lie on one another.
+- That whole copies are refused only if they leave no safe order, which lines are named, and finding
+  their extra work. A model judges generated jobs whose copies lie on one another.
 - That every refusal is printed, and that an unreadable file or a faulty card exits with 2.
 - Line endings other than LF, the card's travel and spacing, the estimate, the report's Material
   line, its Step and Start columns, laying the cells out as a table, and the wording of refusals.

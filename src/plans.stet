@@ -10,16 +10,23 @@ import ./tangles
 pub const home = Point { x: 0, y: 0 }
 
 // `order` has indexes into `outlines`. An outline's passes all run in its one turn.
-pub type Plan { pub readonly outlines: List<Outline>, pub readonly order: List<Size> }
+// `owners` has the whole copy, if any, that each outline is in or is extra work for.
+pub type Plan {
+  pub readonly outlines: List<Outline>,
+  pub readonly order: List<Size>,
+  owners: List<WholeCopy?>,
+}
   claim runs_each_once(@order, @outlines.size)
   claim spares_loose_pieces(@order, @outlines)
   claim takes_copies_in_turn(@order.map(index => @outlines[index].whole_copy))
   claim half_makes_at_most_one(@order.map(index => @outlines[index].whole_copy))
 
   // Those two also hold counting each copy's extra work, which comes before the copy's own.
-  claim takes_copies_in_turn(@order.map(index => owner(@outlines[index], @outlines)))
-  claim half_makes_at_most_one(@order.map(index => owner(@outlines[index], @outlines)))
-  claim does_extra_work_first(@order, @outlines)
+  claim @owners.size == @outlines.size
+    and every i, owner in @owners { is_owner(owner, @outlines[i], @outlines) }
+  claim takes_copies_in_turn(@order.map(index => @owners[index]))
+  claim half_makes_at_most_one(@order.map(index => @owners[index]))
+  claim does_extra_work_first(@order, @outlines, @owners)
 
 spec fn runs_each_once(order: [Size], count: Int) -> Bool {
   order.size == count
@@ -45,28 +52,26 @@ spec fn lands_on_piece(work: Outline, piece: Outline) -> Bool {
       or (work.operation == :engrave and work.shape.surrounds(piece.shape.start)))
 }
 
-// The whole copy that the work is in, or else the only one that it has to precede a cut of.
-spec fn owner(work: Outline, outlines: [Outline]) -> WholeCopy? {
-  if work.whole_copy is not none { return work.whole_copy }
-  first = try outlines.first_where(piece => is_on_whole_copy(work, piece))
-  is_only = every piece in outlines {
-    if is_on_whole_copy(work, piece) { piece.whole_copy == first.whole_copy }
-  }
-
-  if is_only { first.whole_copy } else { none }
+spec fn is_owner(owner: WholeCopy?, work: Outline, outlines: [Outline]) -> Bool {
+  if work.whole_copy is not none { return owner == work.whole_copy }
+  every whole: WholeCopy { (owner == whole) == lands_only_on(whole, work, outlines) }
 }
 
-spec fn is_on_whole_copy(work: Outline, piece: Outline) -> Bool {
-  piece.whole_copy is not none and lands_on_piece(work, piece)
+// Whether the work has to run before a cut of this whole copy, and of no other.
+spec fn lands_only_on(whole: WholeCopy, work: Outline, outlines: [Outline]) -> Bool {
+  (any piece in outlines { piece.whole_copy == whole and lands_on_piece(work, piece) })
+    and every piece in outlines {
+      if piece.whole_copy is some(other) and lands_on_piece(work, piece) { other == whole }
+    }
 }
 
 // Once a whole copy has had its first step, none of its extra work is left.
-spec fn does_extra_work_first(order: [Size], outlines: [Outline]) -> Bool {
+spec fn does_extra_work_first(order: [Size], outlines: [Outline], owners: [WholeCopy?]) -> Bool {
   every late in 0..order.size {
     every early in 0..late {
       if outlines[order[early]].whole_copy is some(begun)
           and outlines[order[late]].whole_copy is none {
-        owner(outlines[order[late]], outlines) != begun
+        owners[order[late]] != begun
       }
     }
   }
@@ -110,10 +115,12 @@ pub fn Plan.new(take outlines: List<Outline>) -> Plan {
     any outline in old outlines { outline.whole_copy is not none }
   }
 
-  stops = stops_of(outlines)
+  pieces = List.filled_by(outlines.size, i => pieces_under(i, outlines))
+  owners = List.filled_by(outlines.size, i => owner_of(i, pieces[i], outlines))
+  stops = stops_of(outlines, pieces)
   refusals = tangles.refusals(outlines, stops)
   if not refusals.is_empty() { fail Refused { refusals } }
-  order = routes.find(home, stops)
+  order = routes.find(home, with_extra_work(stops, owners))
   if not has_each_once(order, outlines.size) or not is_safe(order, outlines) {
     panic("the route isn't safe to run")
   }
@@ -122,7 +129,12 @@ pub fn Plan.new(take outlines: List<Outline>) -> Plan {
     panic("the route doesn't take the whole copies in turn")
   }
 
-  Plan { outlines, order }
+  if not keeps_whole(order.map(index => owners[index]))
+      or not has_extra_work_first(order, outlines, owners) {
+    panic("the route doesn't have each copy's extra work right before it")
+  }
+
+  Plan { outlines, order, owners }
 }
 
 // Whether `other` is a cut, and any of `work` lands on the piece that it frees.
@@ -137,16 +149,47 @@ fn must_precede(work: Outline, other: Outline) -> Bool {
     or (work.operation == :engrave and work.shape.surrounds(other.shape.start))
 }
 
-// Each whole copy is a group, whose first stop comes before that of its line's next copy.
-fn stops_of(outlines: [Outline]) -> List<Stop> {
-  var stops = List.filled_by(outlines.size, i => {
-    var followers = List<Size>()
-    for j, other in outlines {
-      if j != i and must_precede(outlines[i], other) { followers.push(j) }
+// Whether the indexes are just those of the other cuts that outline i has to precede.
+spec fn are_pieces_under(pieces: [Size], i: Int, outlines: [Outline]) -> Bool {
+  0 <= i < outlines.size
+    and (every j in pieces {
+      j < outlines.size and lands_on_piece(outlines[i], outlines[j])
+    })
+    and every j, other in outlines {
+      if j != i and lands_on_piece(outlines[i], other) { pieces.has(j) }
     }
+}
 
-    Stop { point: outlines[i].shape.start, followers }
-  })
+fn pieces_under(i: Size, outlines: [Outline]) -> List<Size> {
+  require i < outlines.size
+  claim are_pieces_under(result, i, outlines)
+
+  var pieces = List<Size>()
+  for j, other in outlines {
+    if j != i and must_precede(outlines[i], other) { pieces.push(j) }
+  }
+
+  pieces
+}
+
+fn owner_of(i: Size, pieces: [Size], outlines: [Outline]) -> WholeCopy? {
+  proved require are_pieces_under(pieces, i, outlines)
+  claim is_owner(result, outlines[i], outlines)
+
+  if outlines[i].whole_copy is some(whole) { return whole }
+  first = try pieces.first_where(j => outlines[j].whole_copy is not none)
+  whole = outlines[first].whole_copy
+  is_shared =
+    pieces.any(j => outlines[j].whole_copy is not none and outlines[j].whole_copy != whole)
+  if is_shared { none } else { whole }
+}
+
+// Each whole copy is a group, whose first stop comes before that of its line's next copy.
+fn stops_of(outlines: [Outline], take pieces: List<List<Size>>) -> List<Stop> {
+  var stops = List<Stop>()
+  for i, followers in take pieces {
+    stops.push(Stop { point: outlines[i].shape.start, followers })
+  }
 
   var firsts = Map<WholeCopy, Size>()
   for i, outline in outlines {
@@ -156,6 +199,25 @@ fn stops_of(outlines: [Outline]) -> List<Stop> {
   for whole, first in firsts {
     next = firsts.get(WholeCopy { ..whole, number: whole.number + 1 }) else continue
     stops[first].followers.push(next)
+  }
+
+  stops
+}
+
+// Makes each copy's extra work lead its group. That never loses a safe order, since cuts nest: what
+// has to precede the extra work lies on the copy too, and what has to follow it, apart from the
+// copy and more of its extra work, lies on no whole copy.
+fn with_extra_work(take stops: List<Stop>, owners: [WholeCopy?]) -> List<Stop> {
+  var groups = Map<WholeCopy, Size>()
+  for i, stop in stops {
+    if (owners[i], stop.group) is (some(whole), some(group)) { groups[whole] = group }
+  }
+
+  for i, edit stop in stops {
+    if stop.group is none and owners[i] is some(whole) {
+      stop.group = groups.get(whole) else panic("every whole copy has a group")
+      stop.is_leading = true
+    }
   }
 
   stops
@@ -182,6 +244,27 @@ fn is_safe(order: [Size], outlines: [Outline]) -> Bool {
   for late in 0..order.size {
     for early in 0..late {
       if must_precede(outlines[order[late]], outlines[order[early]]) { return false }
+    }
+  }
+
+  true
+}
+
+fn has_extra_work_first(order: [Size], outlines: [Outline], owners: [WholeCopy?]) -> Bool {
+  require order.all(index => index < outlines.size), owners.size == outlines.size
+  claim result == does_extra_work_first(order, outlines, owners)
+
+  var begun = Set<WholeCopy>()
+  for at, index in order {
+    invariant does_extra_work_first(order[..at], outlines, owners)
+    invariant every whole: WholeCopy {
+      begun.has(whole) == any early in 0..at { outlines[order[early]].whole_copy == whole }
+    }
+
+    if outlines[index].whole_copy is some(whole) {
+      begun.add(whole)
+    } else if owners[index] is some(whole) and begun.has(whole) {
+      return false
     }
   }
 

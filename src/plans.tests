@@ -84,6 +84,28 @@ test "other work on a whole copy's piece runs before the copy begins" {
   ]) == "name tag[1].hole tag[1].edge"
 }
 
+test "the check rejects extra work that comes after its copy's first step" {
+  outlines = outlines_of([
+    "part tag\nrect edge 90,0 0,20 op=cut\ncircle hole 5,5 2 op=cut\nend",
+    "place tag 0,0 whole=yes",
+    "circle name 50,10 3 op=engrave",
+  ])
+
+  owners = List.filled(3, outlines[0].whole_copy)
+  expect has_extra_work_first([2, 1, 0], outlines, owners)
+  expect not has_extra_work_first([1, 2, 0], outlines, owners)
+}
+
+test "work that extra work waits for is extra too, unless it's also on another whole copy" {
+  expect names_in_order([
+    "part tag\nrect edge 0,0 30,20 op=cut\nend",
+    "place tag 100,0 copies=2,step=-100x0,whole=yes",
+    "circle window 15,10 5 op=cut",
+    "circle dot 15,10 1 op=score",
+    "rect band 18,9 110,11 op=score",
+  ]) == "band tag[1].edge dot window tag[2].edge"
+}
+
 type Offset = Int where 0 <= it <= 15
 data Patch { x: Offset, y: Offset, width: Offset, height: Offset, operation: Operation }
 
