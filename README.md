@@ -244,7 +244,7 @@ would stop with 101 and print no order.
   outlines, and that a fault is reported once however many copies have it.
 - Which lines of a card end a material, and that a card has just one machine line.
 - That a card which is cut short is faulty, or has the same machine, limits and defaults as far as
-  it goes. Generated cards are cut at every byte.
+  it goes. Generated cards are cut at each byte of one of their lines.
 - That a missing name or a lost space never changes an outline's shape. The proofs take a line's
   second word as its name.
 - That a safe order is always found if there is one, and that it's short. It isn't always the shortest.

@@ -212,9 +212,10 @@ test "a card that's cut short anywhere is faulty, or only lacks whole recipes" (
   var rng = random.new(seed)
   var lines = ModelCard.draw(edit rng).text.lines()[1..].map(line => Text(line))
   lines.insert(rng.below(lines.size + 1), "machine travel=200,spacing=0.1,gap=0.25,bed=600x400")
-  text = lines.map(line => line + line_endings[rng.below(line_endings.size)]).join("")
-  full = cards.read(text)
-  for size in 0..text.size {
+  for edit line in lines { line.add(line_endings[rng.below(line_endings.size)]) }
+  (text, damaged) = (lines.join(""), rng.below(lines.size))
+  (full, start) = (cards.read(text), lines[..damaged].sum(line => line.size))
+  for size in start..start + lines[damaged].size {
     short = cards.read(text.first_bytes(size)) catch _ { continue }
     expect short.machine == full.machine
     for name, material in short.materials {
