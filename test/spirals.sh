@@ -1,0 +1,40 @@
+#!/bin/sh
+# Runs spiral bands through the built program. Their turns lie close together all along their
+# length, so bounding boxes only help if they're small. Each job takes a second or two.
+set -e
+set -u
+
+shop=$(dirname "$0")/../examples/shop.card
+
+# band NAME OPERATION TURNS CORNERS_PER_TURN SIZE prints a band from a radius of 2 mm to 2 + SIZE.
+band() {
+  awk -v name="$1" -v operation="$2" -v turns="$3" -v per_turn="$4" -v size="$5" 'BEGIN {
+    n = turns * per_turn
+    printf "polygon %s", name
+    for (k = 0; k < 2 * n; k++) {
+      turn = (k < n ? k : 2 * n - 1 - k) / per_turn
+      angle = 6.283185307 * turn
+      radius = 2 + size * (turn + (k < n ? 0.5 : 0)) / turns
+      printf " %.3f,%.3f", radius * cos(angle), radius * sin(angle)
+    }
+    print " op=" operation
+  }'
+}
+
+# expect_steps CARD COUNT checks that the job is approved in time, with this many steps.
+expect_steps() {
+  timeout 15 "$PROGRAM" "$1" job > out ||
+    { echo "exit code $?, where 124 means that it took over 15 s"; cut -c 1-60 job; exit 1; }
+
+  [ "$(grep -c '^ *[0-9]' out)" = "$2" ]
+}
+
+{
+  printf 'material plywood-3mm\npart coaster\ncircle edge 0,0 45 op=cut\n'
+  band picture engrave 60 720 40
+  printf 'end\nplace coaster 50,50 copies=24,across=6,step=95x95\n'
+} > job
+expect_steps "$shop" 48
+
+{ echo "material plywood-3mm"; band picture engrave 100 720 190; } > job
+expect_steps "$shop" 1
