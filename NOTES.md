@@ -24,6 +24,7 @@ None.
 14. Asking for whole copies never changes an outline's place, size or settings.
 15. Cutting a good card short never gets a job approved that the full card refuses, and never
     changes a setting.
+16. Checking faster never changes a refusal, or cuts a piece free early.
 
 ## Other rules
 - A mark that crosses or touches a cut runs before it, and so does an engraving that covers its piece.

@@ -10,10 +10,10 @@ import ./stretches { Stretch }
 pub type Form = circle(Circle) | polygon(List<Segment>)
 
 // The laser begins and ends each pass at `start`, which is on the line.
-// `parts` has a polygon's edges again, in stretches. A circle has none.
+// `stretch` has a polygon's edges again, for searching. A circle's is empty.
 pub type Shape {
   form: Form,
-  parts: List<Stretch>,
+  stretch: Stretch,
   pub readonly start: Point,
   pub readonly bounds: Bounds,
 }
@@ -22,7 +22,7 @@ pub type Shape {
     :circle(circle) => @bounds == circle.bounds() and circle.passes_through(@start)
     :polygon(edges) => is_closed(edges)
       and @start == edges[0].from
-      and stretches.cover(@parts, edges)
+      and @stretch.edges() == edges
       and every edge in edges { @bounds.holds(edge.from) and @bounds.holds(edge.to) }
   }
 
@@ -103,7 +103,7 @@ pub fn Shape.circle(circle: Circle) -> Shape {
   Circle { center, radius } = circle
   Shape {
     form: :circle(circle),
-    parts: [],
+    stretch: Stretch([]),
     start: Point { x: center.x + radius, y: center.y },
     bounds: circle.bounds(),
   }
@@ -150,8 +150,8 @@ pub fn Shape.polygon(corners: [Point]) -> Shape {
   }
 
   // Such a line would also free scraps that don't count as inside it.
-  parts = stretches.split(edges)
-  if touches_itself(edges, parts) {
+  stretch = Stretch(edges)
+  if touches_itself(edges, stretch) {
     fail Problem { message: "the polygon crosses or touches itself" }
   }
 
@@ -163,7 +163,7 @@ pub fn Shape.polygon(corners: [Point]) -> Shape {
     bounds = bounds.including(corner)
   }
 
-  Shape { form: :polygon(edges), parts, start, bounds }
+  Shape { form: :polygon(edges), stretch, start, bounds }
 }
 
 // A copy is made from its center or its corners, just as if they had been written out.
@@ -176,17 +176,16 @@ pub fn Shape.moved(self, motion: Motion) -> Shape {
   }
 }
 
-fn touches_itself(edges: [Segment], parts: [Stretch]) -> Bool {
+fn touches_itself(edges: [Segment], stretch: Stretch) -> Bool {
   for i, edge in edges {
     next = edges[(i + 1) % edges.size]
     turns_back = cross(edge.to, edge.from, next.to) == 0 and dot(edge.to, edge.from, next.to) > 0
     if turns_back { return true }
-
-    // Every edge meets itself and its two neighbors.
-    if parts.sum(part => part.count_meeting(edge)) > 3 { return true }
   }
 
-  false
+  // Neighbors meet where one ends and the next begins. Other edges can only do that if the line
+  // comes back to a corner, and then the two that leave it are found.
+  stretch.has_with_itself(:stray_meeting)
 }
 
 // Whether any part of one line meets any part of the other, with no shortcut by their bounds.
@@ -236,16 +235,9 @@ pub fn Shape.meets(self, other: Shape) -> Bool {
   if not @bounds.overlaps(other.bounds) { return false }
   match (@form, other.form) {
     (:circle(a), :circle(b)) => a.meets(b)
-    (:polygon(_), _) => @parts.any(part => other.meets_stretch(part))
-    (_, :polygon(_)) => other.parts.any(part => @meets_stretch(part))
-  }
-}
-
-fn Shape.meets_stretch(self, stretch: Stretch) -> Bool {
-  if not @bounds.overlaps(stretch.bounds) { return false }
-  match @form {
-    :circle(circle) => stretch.edges.any(edge => circle.meets_segment(edge))
-    :polygon(_) => @parts.any(part => stretch.meets(part))
+    (:circle(circle), :polygon(_)) => other.stretch.meets_circle(circle)
+    (:polygon(_), :circle(circle)) => @stretch.meets_circle(circle)
+    (:polygon(_), :polygon(_)) => @stretch.has_with(other.stretch, :meeting)
   }
 }
 
@@ -268,16 +260,9 @@ pub fn Shape.is_near(self, other: Shape, gap: Length) -> Bool {
   if not @bounds.is_near(other.bounds, gap) { return false }
   match (@form, other.form) {
     (:circle(a), :circle(b)) => a.is_near(b, gap)
-    (:polygon(_), _) => @parts.any(part => other.is_near_stretch(part, gap))
-    (_, :polygon(_)) => other.parts.any(part => @is_near_stretch(part, gap))
-  }
-}
-
-fn Shape.is_near_stretch(self, stretch: Stretch, gap: Length) -> Bool {
-  if not @bounds.is_near(stretch.bounds, gap) { return false }
-  match @form {
-    :circle(circle) => stretch.edges.any(edge => circle.is_near_segment(edge, gap))
-    :polygon(_) => @parts.any(part => stretch.is_near(part, gap))
+    (:circle(circle), :polygon(_)) => other.stretch.is_near_circle(circle, gap)
+    (:polygon(_), :circle(circle)) => @stretch.is_near_circle(circle, gap)
+    (:polygon(_), :polygon(_)) => @stretch.has_with(other.stretch, :nearness(gap))
   }
 }
 

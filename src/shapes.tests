@@ -51,6 +51,7 @@ test "a polygon that crosses or touches itself is refused" {
     [at(0, 0), at(5, 0), at(9, 0)],
     [at(0, 0), at(8, 0), at(8, 8), at(4, 0), at(0, 8)],
     [at(0, 0), at(9, 0), at(5, 0), at(5, 5)],
+    [at(0, 0), at(8, 0), at(4, 4), at(8, 8), at(0, 8), at(4, 4)],
   ]
 
   for corners in cases {
@@ -119,6 +120,34 @@ test "a polygon of many corners is judged as the model judges it, wherever it's 
   corners = spots.map(spot => at(spot.x.to_int_clamped(-50, 50), spot.y.to_int_clamped(-50, 50)))
 
   // A corner that's repeated at once is counted once.
+  spots.dedup()
+  if spots.first() == spots.last() { _ = spots.pop() }
+  if sketches.is_simple(spots) {
+    expect Shape.polygon(corners) succeeds
+  } else {
+    expect Shape.polygon(corners) fails Problem { message: "the polygon crosses or touches itself" }
+  }
+}
+
+test "a spiral is judged as the model judges it, if a corner is nudged or put on another" (
+  seed: u64,
+) {
+  var rng = random.new(seed)
+  (per_turn, length) = (5 + rng.below(8), 10 + rng.below(20))
+  var spots = List.filled_by(2 * length, i => {
+    turns = F64(min(i, 2 * length - 1 - i)) / F64(per_turn)
+    radius = 10.0 + 8.0 * turns + (if i < length { 4.0 } else { 0.0 })
+    Spot { x: (radius * (tau * turns).cos()).round(), y: (radius * (tau * turns).sin()).round() }
+  })
+
+  moved = rng.below(spots.size)
+  spots[moved] = if rng.below(2) == 0 {
+    spots[moved].nudged(5, edit rng)
+  } else {
+    spots[spots.size - 1 - moved]  // This pinches the band.
+  }
+
+  corners = spots.map(spot => at(spot.x.to_int_clamped(-99, 99), spot.y.to_int_clamped(-99, 99)))
   spots.dedup()
   if spots.first() == spots.last() { _ = spots.pop() }
   if sketches.is_simple(spots) {

@@ -1,69 +1,123 @@
-// A polygon's edges in groups, so that a search can pass over a whole group by its bounds.
-import ./geometry { Bounds, Length, Segment }
+// A polygon's edges, halved again and again, so that a search can pass over a stretch of any length
+// by its bounds. A long stretch's bounds take in much else, such as a spiral's other turns.
+import ./geometry { Bounds, Circle, Length, Point, Segment }
 
-pub type Stretch { pub readonly edges: List<Segment>, pub readonly bounds: Bounds }
-  claim every edge in @edges { @bounds.holds(edge.from) and @bounds.holds(edge.to) }
+pub type Stretch { body: Body, bounds: Bounds }
+  claim every edge in @edges() { @bounds.holds(edge.from) and @bounds.holds(edge.to) }
 
-// Whether the stretches have all of these edges, and no others.
-pub spec fn cover(stretches: [Stretch], edges: [Segment]) -> Bool {
-  (every edge in edges {
-    any stretch in stretches { stretch.edges.has(edge) }
-  })
-    and every stretch in stretches {
-      every edge in stretch.edges { edges.has(edge) }
-    }
+type Body = short(List<Segment>) | halved(Stretch, Stretch)
+
+pub spec fn Stretch.edges(self) -> List<Segment> {
+  match @body {
+    :short(edges) => edges
+    :halved(first, second) => first.edges() + second.edges()
+  }
 }
 
-// There are about as many stretches as each has edges, so neither list is long to search.
-pub fn split(edges: [Segment]) -> List<Stretch> {
-  claim cover(result, edges)
+pub fn Stretch.new(edges: [Segment]) -> Stretch {
+  claim result.edges() == edges
 
-  size = max(edges.size.isqrt(), 1)
-  var stretches = List<Stretch>(), start = 0
-  while start < edges.size {
-    end = min(start + size, edges.size)
-    stretches.push(Stretch(edges[start..end]))
-    start = end
+  // Shorter stretches are quicker to search, but a large polygon's would take much more memory.
+  split(edges, edges.size.isqrt().clamp(4, 16))
+}
+
+fn split(edges: [Segment], short_size: Size) -> Stretch {
+  require short_size > 0
+  claim result.edges() == edges
+
+  if edges.size > short_size {
+    middle = edges.size / 2
+    (first, second) = (split(edges[..middle], short_size), split(edges[middle..], short_size))
+    bounds = first.bounds.including(second.bounds.low).including(second.bounds.high)
+    return Stretch { body: :halved(first, second), bounds }
   }
 
-  stretches
-}
-
-fn Stretch.new(edges: [Segment]) -> Stretch {
-  require not edges.is_empty()
-  claim result.edges == edges
-
-  var bounds = edges[0].bounds()
+  start = edges.first()?.from else Point { x: 0, y: 0 }
+  var bounds = Bounds.around(start, start)
   for edge in edges { bounds = bounds.including(edge.from).including(edge.to) }
-  Stretch { edges, bounds }
+  Stretch { body: :short(edges), bounds }
 }
 
-pub fn Stretch.meets(self, other: Stretch) -> Bool {
-  claim result == any edge in @edges {
-    any each in other.edges { each.meets(edge) }
+// What a search looks for between two edges. A stray meeting is one between edges that aren't
+// joined end to start, as a polygon's neighbors are.
+pub type Contact = meeting | stray_meeting | nearness(Length)
+
+pub inline fn Contact.is_between(self, a: Segment, b: Segment) -> Bool {
+  match self {
+    :meeting => a.meets(b)
+    :stray_meeting => a.meets(b) and a.to != b.from and b.to != a.from
+    :nearness(gap) => a.is_near(b, gap)
+  }
+}
+
+fn Contact.is_possible(self, a: Bounds, b: Bounds) -> Bool {
+  if self is :nearness(gap) { a.is_near(b, gap) } else { a.overlaps(b) }
+}
+
+// Whether two of its edges have the contact. No edge is compared with itself.
+pub fn Stretch.has_with_itself(self, contact: Contact) -> Bool {
+  claim result == any j, edge in @edges() {
+    any i in 0..j { contact.is_between(@edges()[i], edge) }
   }
 
-  @bounds.overlaps(other.bounds) and @edges.any(edge => other.count_meeting(edge) > 0)
+  match @body {
+    :short(edges) => any j in 0..edges.size {
+      edges[..j].any(earlier => contact.is_between(earlier, edges[j]))
+    }
+    :halved(first, second) => first.has_with_itself(contact)
+      or second.has_with_itself(contact)
+      or second.has_with(first, contact)
+  }
 }
 
-// How many of the edges cross or touch the segment.
-pub fn Stretch.count_meeting(self, segment: Segment) -> Int {
-  claim result == @edges.count(edge => edge.meets(segment))
-
-  if not @bounds.overlaps(segment.bounds()) { return 0 }
-  @edges.count(edge => edge.meets(segment))
-}
-
-pub fn Stretch.is_near(self, other: Stretch, gap: Length) -> Bool {
-  claim result == any edge in @edges {
-    any each in other.edges { each.is_near(edge, gap) }
+// Whether an edge of each has the contact.
+pub fn Stretch.has_with(self, other: Stretch, contact: Contact) -> Bool {
+  claim result == any edge in @edges() {
+    any each in other.edges() { contact.is_between(each, edge) }
   }
 
-  @bounds.is_near(other.bounds, gap) and @edges.any(edge => other.is_near_segment(edge, gap))
+  if not contact.is_possible(@bounds, other.bounds) { return false }
+
+  // The larger is taken apart, since its bounds rule out less.
+  if @extent() < other.extent() { return other.has_with(self, contact) }
+  match @body {
+    :short(edges) => edges.any(edge => other.has_with_edge(edge, contact))
+    :halved(first, second) => first.has_with(other, contact) or second.has_with(other, contact)
+  }
 }
 
-fn Stretch.is_near_segment(self, segment: Segment, gap: Length) -> Bool {
-  claim result == any edge in @edges { edge.is_near(segment, gap) }
+fn Stretch.extent(self) -> Int {
+  @bounds.high.x - @bounds.low.x + @bounds.high.y - @bounds.low.y
+}
 
-  @bounds.is_near(segment.bounds(), gap) and @edges.any(edge => edge.is_near(segment, gap))
+fn Stretch.has_with_edge(self, other: Segment, contact: Contact) -> Bool {
+  claim result == any edge in @edges() { contact.is_between(edge, other) }
+
+  if not contact.is_possible(@bounds, other.bounds()) { return false }
+  match @body {
+    :short(edges) => edges.any(edge => contact.is_between(edge, other))
+    :halved(first, second) =>
+      first.has_with_edge(other, contact) or second.has_with_edge(other, contact)
+  }
+}
+
+pub fn Stretch.meets_circle(self, circle: Circle) -> Bool {
+  claim result == any edge in @edges() { circle.meets_segment(edge) }
+
+  if not circle.bounds().overlaps(@bounds) { return false }
+  match @body {
+    :short(edges) => edges.any(edge => circle.meets_segment(edge))
+    :halved(first, second) => first.meets_circle(circle) or second.meets_circle(circle)
+  }
+}
+
+pub fn Stretch.is_near_circle(self, circle: Circle, gap: Length) -> Bool {
+  claim result == any edge in @edges() { circle.is_near_segment(edge, gap) }
+
+  if not circle.bounds().is_near(@bounds, gap) { return false }
+  match @body {
+    :short(edges) => edges.any(edge => circle.is_near_segment(edge, gap))
+    :halved(first, second) =>
+      first.is_near_circle(circle, gap) or second.is_near_circle(circle, gap)
+  }
 }
