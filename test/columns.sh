@@ -47,3 +47,32 @@ expect_travel 33727
 { part 4,4 1,1; seq -f 'place p %g,120 copies=25,across=1,step=0x-5,whole=yes' 0 5 995; } > job
 expect_quick 10000
 expect_travel 35810
+
+# No narrow layout is slow, whatever its part, its direction and its place lines.
+for seed in $(seq 1 12); do
+  awk -v seed="$seed" '
+    function draw(low, high) { seed = seed * 16807 % 2147483647; return low + seed % (high - low + 1) }
+    BEGIN {
+      draw(0, 0); draw(0, 0)  # The first numbers from a small seed are alike.
+      width = draw(2, 6); height = draw(2, 6); marks = draw(1, 3)
+      printf "material plywood-3mm\npart p\nrect e 0,0 %d,%d op=cut\n", width, height
+      for (i = 1; i <= marks; i++) {
+        x = draw(4, 10 * width - 4) / 10; y = draw(4, 10 * height - 4) / 10
+        printf "circle a %s,%s 0.%d op=score\n", x, y, i
+      }
+      print "end"
+
+      # Either each place line is short, or there are few of them.
+      narrow = draw(1, 3); long = int(10000 / (marks + 1) / narrow)
+      is_short = draw(0, 1); lines = is_short ? long : narrow; copies = is_short ? narrow : long
+      dx = (draw(0, 3) ? 1 : -1) * (width + 1); dy = (draw(0, 3) ? 1 : -1) * (height + 1)
+      is_column = draw(0, 1); whole = draw(0, 3) ? is_short : !is_short
+      for (i = 0; i < lines; i++) {
+        printf "place p %d,%d copies=%d,across=%d,step=%dx%d,whole=%s\n", is_column ? i * dx : 0,
+          is_column ? 0 : i * dy, copies, is_column ? 1 : copies, dx, dy, whole ? "yes" : "no"
+      }
+      print lines * copies * (marks + 1) > "steps"
+    }
+  ' > job
+  expect_quick "$(cat steps)"
+done
