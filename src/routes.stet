@@ -4,6 +4,13 @@ import ./geometry { Point, squared_distance }
 // A change is only tried if it joins a stop to one of this many nearest ones.
 const neighbor_count = 10
 
+// A route gets plain passes until they have tried this many legs, which is all that a small one
+// needs. Changing how those work would change the order that members' jobs get.
+const plain_tries = 50_000
+
+// The most thorough passes that come after those. A few are nearly always enough.
+const thorough_passes = 20
+
 // `followers` has the indexes of the stops that have to come after this one. No other stop comes
 // between those that share a `group`, which is the index of one of them. A group's leading stops
 // come before all its others. Each has to have a follower among those, and may not follow any.
@@ -15,7 +22,7 @@ fn Stop.is_grouped_with(self, other: Stop) -> Bool { @group is not none and @gro
 // The route is short, but not always the shortest.
 pub fn find(origin: Point, stops: [Stop]) -> List<Size> {
   var tour = Tour(origin, stops, nearest_first(origin, stops))
-  tour.shorten()
+  tour.shorten(plain_tries.ceil_div(tour.order.size))
   copy tour.order[1..]
 }
 
@@ -102,6 +109,7 @@ type Tour {
   rejoined: List<Size> = [],
 }
 
+type Direction = forward | backward
 data Span { start: Size = 0, end: Size = 0 }
 
 fn Tour.new(origin: Point, stops: [Stop], route: [Size]) -> Tour {
@@ -119,24 +127,56 @@ fn Tour.new(origin: Point, stops: [Stop], route: [Size]) -> Tour {
   tour
 }
 
-// Makes changes until none helps. Each saves at least a micrometer, so this ends.
-fn Tour.shorten(edit self) {
+// Makes changes until none helps, or the passes run out. Each saves at least a micrometer.
+fn Tour.shorten(edit self, plain_passes: Int) {
   neighbors = @neighbors()
-  var has_changed = true
-  while has_changed {
-    has_changed = false
-    for at in 1..@order.size {
-      while @change_at(at, neighbors) { has_changed = true }
+  for _ in 0..plain_passes {
+    if not @make_pass(:forward, neighbors) { return }
+
+    // Among groups, one change often just makes way for the next.
+    while @has_groups and @rejoined.pop() is some(stop) { @change_beside(stop, neighbors) }
+  }
+
+  // A change may only make way for one earlier in the route, and so on down a whole column of
+  // parts. A plain pass finds just one of those, so these go both ways, and follow each change up.
+  for pass in 0..thorough_passes {
+    @rejoined.clear()
+    if not @make_pass(if pass % 2 == 0 { :backward } else { :forward }, neighbors) { return }
+    @follow_changes(neighbors)
+  }
+}
+
+// Tries each leg in turn, and returns whether any was changed.
+fn Tour.make_pass(edit self, direction: Direction, neighbors: [List<Size>]) -> Bool {
+  var has_changed = false
+  for step in 1..@order.size {
+    at = if direction == :forward { step } else { @order.size - step }
+    while @change_at(at, neighbors) { has_changed = true }
+  }
+
+  has_changed
+}
+
+// Tries the legs near those that were changed, and then those near any that this changes.
+fn Tour.follow_changes(edit self, neighbors: [List<Size>]) {
+  var pending = List<Size>(), is_pending = List.filled(@stops.size, false)
+  loop {
+    while @rejoined.pop() is some(stop) {
+      for near in neighbors[stop] {
+        if not replace(edit is_pending[near], true) { pending.push(near) }
+      }
     }
 
-    // Among groups, one change often just makes way for the next, and a pass for each is too slow.
-    // Doing this without groups would change the order that existing jobs get.
-    while @has_groups and @rejoined.pop() is some(stop) {
-      at = @places[stop]
-      if at > 0 { _ = @change_at(at, neighbors) }
-      if at + 1 < @order.size { _ = @change_at(at + 1, neighbors) }
-    }
+    stop = pending.pop() else return
+    is_pending[stop] = false
+    @change_beside(stop, neighbors)
   }
+}
+
+fn Tour.change_beside(edit self, stop: Size, neighbors: [List<Size>]) {
+  at = @places[stop]
+  if at > 0 { _ = @change_at(at, neighbors) }
+  if at + 1 < @order.size { _ = @change_at(at + 1, neighbors) }
 }
 
 fn Tour.change_at(edit self, at: Size, neighbors: [List<Size>]) -> Bool {

@@ -204,3 +204,38 @@ test "the route among groups is shortened, though each stop's nearest are all in
   for index in 0..stops.size { stops[index].group = index / 15 * 15 }
   expect travel(stops, find(origin, stops)) < 0.9 * travel(stops, nearest_first(origin, stops))
 }
+
+// The route that's found with no plain passes, as a large one soon is.
+fn thorough_route(stops: [Stop]) -> List<Size> {
+  var tour = Tour(origin, stops, nearest_first(origin, stops))
+  tour.shorten(0)
+  copy tour.order[1..]
+}
+
+test "thorough passes keep every rule, and leave nothing for a plain pass to change" (
+  count: u8,
+  seed: u64,
+  is_narrow: Bool,
+  has_groups: Bool,
+) {
+  plain = scattered(count % 60, seed, if is_narrow { 3 } else { 500_000 })
+  stops = if has_groups { with_leaders(grouped(plain, seed), seed) } else { plain }
+  order = thorough_route(stops)
+  expect order.sorted() == List.filled_by(stops.size, i => Size(i)) and keeps_groups(stops, order)
+  for at, index in order {
+    expect stops[index].followers.all(follower => order[at + 1..].has(follower))
+  }
+
+  var tour = Tour(origin, stops, order)
+  expect not tour.make_pass(:forward, tour.neighbors())
+}
+
+test "a column of tags has its holes on the way up, and its edges on the way down" {
+  stops = List.filled_by(1000, i => if i % 2 == 0 {
+    Stop { point: Point { x: 2300, y: i / 2 * 3000 + 1000 }, followers: [i + 1] }
+  } else {
+    Stop { point: Point { x: 0, y: i / 2 * 3000 }, followers: [] }
+  })
+
+  expect travel(stops, find(origin, stops)) < 1.001 * F64(2 * 500 * 3000)
+}
