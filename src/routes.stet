@@ -187,21 +187,28 @@ fn Tour.change_at(edit self, at: Size, neighbors: [List<Size>]) -> Bool {
 fn Tour.neighbors(self) -> List<List<Size>> {
   points = @stops.map(stop => stop.point)
   route = @order.map(index => points[index])
-  @stops.map(stop => {
-    outside = nearest(stop.point, points, index => not stop.is_grouped_with(@stops[index]))
-    Span { start, end } = @spans[stop.group else return outside]
-    outside + nearest(stop.point, route[start..end], _ => true).map(at => @order[start + at])
+  List.filled_by(@stops.size, own => {
+    outside = nearest(own, points, index => not @stops[own].is_grouped_with(@stops[index]))
+    Span { start, end } = @spans[@stops[own].group else return outside]
+    inside = nearest(@places[own] - start, route[start..end], _ => true)
+    outside + inside.map(at => @order[start + at])
   })
 }
 
-fn nearest(from: Point, points: [Point], is_wanted: fn(Size) -> Bool) -> List<Size> {
-  var best = List<(Int, Size)>()
-  for index, point in points {
-    distance = squared_distance(from, point)
-    if best.size > neighbor_count and distance >= best[neighbor_count].0 { continue }
-    if not is_wanted(index) { continue }
-    best.insert(best.partition_point(other => other.0 <= distance), (distance, index))
-    best.truncate(neighbor_count + 1)  // The stop itself may be among them.
+// The indexes of the points nearest to the one at `own`. A tie goes to the first in the list.
+fn nearest(own: Size, points: [Point], is_wanted: fn(Size) -> Bool) -> List<Size> {
+  var best = List<(Int, Size)>(), limit = (Int.max_value(), Size(0))
+
+  // Coming along a column from its start, every point would be the nearest so far.
+  for (start, end) in [(own, points.size), (0, own)] {
+    for index in start..end {
+      distance = squared_distance(points[own], points[index])
+      if distance > limit.0 { continue }
+      if (distance, index) > limit or not is_wanted(index) { continue }
+      best.insert(best.partition_point(other => other < (distance, index)), (distance, index))
+      best.truncate(neighbor_count + 1)  // The stop itself may be among them.
+      if best.size > neighbor_count { limit = best[neighbor_count] }
+    }
   }
 
   best.map(entry => entry.1)

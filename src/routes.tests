@@ -239,3 +239,12 @@ test "a column of tags has its holes on the way up, and its edges on the way dow
 
   expect travel(stops, find(origin, stops)) < 1.001 * F64(2 * 500 * 3000)
 }
+
+test "the nearest points are those that sorting finds, with ties in order" (count: u8, seed: u64) {
+  points = scattered(1 + count % 60, seed, 5).map(stop => stop.point)
+  wanted = List.filled_by(points.size, i => Size(i)).filter(index => index % 3 > 0)
+  for own, from in points {
+    in_order = wanted.sorted_by(index => squared_distance(from, points[index]))
+    expect nearest(own, points, index => index % 3 > 0) == in_order.first_items(neighbor_count + 1)
+  }
+}
