@@ -325,8 +325,9 @@ fn Tour.bond(self, from: Size, to: Size) -> Int {
 
 // Whether a stop in start..end has a follower in low..high.
 fn Tour.has_follower(self, start: Size, end: Size, low: Size, high: Size) -> Bool {
-  // Followers tend to come soon after their stops, so one is found sooner from the end.
-  for at in reverse start..end {
+  // Such a stop tends to be near one end or the other, so this works inward from both.
+  for step in 0..end - start {
+    at = if step % 2 == 0 { end - 1 - step / 2 } else { start + step / 2 }
     if @stops[@order[at]].followers.any(follower => low <= @places[follower] < high) { return true }
   }
 
