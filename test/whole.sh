@@ -50,6 +50,24 @@ awk 'BEGIN {
 }' >> job
 expect_whole 2500 1
 
+# Each tile has a name of its own, which runs right before it.
+echo "$tile
+place tile 0,0 copies=2500,across=50,step=20x20,whole=yes" > job
+awk 'BEGIN {
+  for (n = 0; n < 2500; n++) {
+    printf "circle name[%d] %d,%d 1 op=score\n", n + 1, n % 50 * 20 + 14, int(n / 50) * 20 + 4
+  }
+}' >> job
+run
+awk '
+  $1 ~ /^[0-9]+$/ {
+    expected = (steps % 5 ? "tile[" : "name[") int(steps / 5) + 1 "]"
+    if (index($2, expected) != 1) { print "expected " expected ": " $0; exit 1 }
+    steps++
+  }
+  END { exit steps != 12500 }
+' out
+
 # The pin marks the first tile, and its hoop goes around the last, so it has no place among them.
 echo "$tile
 place tile 0,0 copies=2499,step=20x0,whole=yes
