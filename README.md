@@ -254,7 +254,9 @@ would stop with 101 and print no order.
 - Line endings other than LF, the card's travel and spacing, the estimate, the report's Material
   line, its Step and Start columns, laying the cells out as a table, and the wording of refusals.
 
-A job of 10,000 outlines takes about a second, and one of 50,000 about half a minute. A map of 200
-nested contours, with 2,000 corners each, takes about a second. A bed, a gap and whole copies add
-little. Copies take about the time and memory of the same outlines written out, so a short file can be a
-large job: 10,000 copies of a polygon with 2,000 corners take 7 seconds and 2.7 GB.
+A job of 10,000 outlines takes a second or two, in a grid or in long columns or rows, and one of 50,000
+about 40 seconds. A map of 200 nested contours, with 2,000 corners each, takes about a second, and so do
+24 copies of a spiral band with 86,400 corners. A bed, a gap and whole copies add little. Copies take
+about the time and memory of the same outlines written out, so a short file can be a large job: 10,000
+copies of a polygon with 2,000 corners take 4 seconds and 2.9 GB. Very many long, slanted edges side by
+side are slower: a star with 10,000 spikes takes half a second, and one with 100,000 about 20 seconds.
