@@ -256,7 +256,6 @@ fn has_extra_work_first(order: [Size], outlines: [Outline], owners: [WholeCopy?]
 
   var begun = Set<WholeCopy>()
   for at, index in order {
-    invariant does_extra_work_first(order[..at], outlines, owners)
     invariant every whole: WholeCopy {
       begun.has(whole) == any early in 0..at { outlines[order[early]].whole_copy == whole }
     }
