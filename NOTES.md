@@ -4,27 +4,21 @@
 None.
 
 ## What must always hold
-1. Everything that I put on a piece is finished before that piece is cut free.
-2. A job for a material that isn't on the card doesn't run.
-3. No outline runs with an operation, power, speed or number of passes that the card doesn't allow.
-4. An option that I misspell or repeat stops the job. It never leaves a default in force.
-5. Each of my outlines runs once, or once in each copy of its part, with exactly the passes, power
-   and speed that I asked for.
-6. A job with any refusal gets no run order, not even for its good outlines.
-7. No approved job has the same mark twice.
-8. No approved outline leaves the card's bed.
-9. No two approved cuts come nearer than the card's gap.
-10. Each copy runs each of its part's outlines exactly once, where I placed it, with the size and
-    settings that I gave it.
-11. Placing a part never gets anything approved, or cut free early, that wouldn't be if I wrote it
-    out by hand.
-12. No outline that I draw is silently left out.
-13. If I stop a run after any step, at most one of the copies that I asked for whole is half made,
-    counting its extra work.
-14. Asking for whole copies never changes an outline's place, size or settings.
-15. Cutting a good card short never gets a job approved that the full card refuses, and never
+1. Everything that I put on a piece is finished before that piece is cut free. Placing a part gets
+   around neither this nor any refusal that I'd get if I wrote its copies out by hand.
+2. Nothing runs with a material, operation, power, speed or number of passes that the card doesn't
+   allow.
+3. An option that I misspell or repeat stops the job. It never leaves a default in force.
+4. Each outline that I draw runs exactly once, or once in each copy of its part, whole or not. It runs
+   where I placed it, with exactly the size, passes, power and speed that I asked for.
+5. A job with any refusal gets no run order, not even for its good outlines.
+6. No approved job has the same mark twice.
+7. No approved outline leaves the card's bed.
+8. No two approved cuts come nearer than the card's gap.
+9. If I stop a run after any step, at most one of the copies that I asked for whole is half made,
+   counting its extra work.
+10. Cutting a good card short never gets a job approved that the full card refuses, and never
     changes a setting.
-16. Checking faster never changes a refusal, or cuts a piece free early.
 
 ## Other rules
 - A mark that crosses or touches a cut runs before it, and so does an engraving that covers its piece.
