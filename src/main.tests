@@ -1,6 +1,7 @@
 // These tests run the real main on a simulated machine.
 import random { Rng }
 import server/scenarios { CommandResult, run_command, write_file }
+import ./end_to_end/helpers { approved, printed_rows, refused, report_on, tag_part }
 import ./sketches { Sketch, Spot }
 
 const shop: Str = embed "../examples/shop.card"
@@ -17,9 +18,11 @@ fn with_tool(scene: fn()) {
   )
 }
 
-fn refused(reasons: [Str]) -> CommandResult {
-  lines = reasons.map(reason => "  {reason}\n").join("")
-  CommandResult { exit_code: 1, stdout: "Refused. Nothing in this job may run.\n{lines}" }
+// What the command prints for a good card, with no machine to simulate. This lets the tests in
+// end_to_end/ reach `judge`.
+pub fn verdict_on(card: Str, job: Str) -> CommandResult {
+  verdict = judge(cards.read(card), job)
+  CommandResult { exit_code: verdict.exit_code, stdout: verdict.report }
 }
 
 test "a good job gets its run order and its time" with scenarios {
@@ -29,12 +32,12 @@ test "a good job gets its run order and its time" with scenarios {
 }
 
 test "the times are those of the card's own machine, and a start keeps its signs" {
-  card = cards.read(shop.replace("travel=200,spacing=0.1", "spacing=0.5,travel=25"))
-  report = judge(card, "material slate\nrect a -30,-40 70,0 op=engrave,power=20").report
+  card = shop.replace("travel=200,spacing=0.1", "spacing=0.5,travel=25")
+  report = verdict_on(card, "material slate\nrect a -30,-40 70,0 op=engrave,power=20")
 
   // That's 80 lines of 100 mm at 200 mm/s.
   expect printed_rows(report, ["Start", "Seconds"]) == [["-30,-40", "40.0"]]
-  expect report.ends_with("Travel: 50.0 mm in 2.0 s\nEstimated time: 42 s\n")
+  expect report.stdout.ends_with("Travel: 50.0 mm in 2.0 s\nEstimated time: 42 s\n")
 }
 
 test "a refused job gets every refusal, and no run order" with scenarios {
@@ -189,13 +192,6 @@ fn job_of(material: Str, lines: [ModelLine]) -> Text {
   "{job}material {material}\n"
 }
 
-// The cells under these headings, for each of the report's rows.
-fn printed_rows(report: Str, wanted: [Str]) -> List<List<Text>> {
-  rows = report.lines().split_where(line => line.is_empty())[1].map(line => line.words().list())
-  columns = wanted.map(heading => rows[0].find(heading) else panic("a heading is missing"))
-  rows[1..].map(row => columns.map(column => Text(row[column])))
-}
-
 const line_endings: List<Text> = [
   "\n",
   "\r\n",
@@ -231,7 +227,6 @@ test "just the lines that a model refuses are refused, and the rest print their 
 ) {
   var rng = random.new(seed)
   model = ModelCard.draw(edit rng)
-  card = cards.read(model.text)
   material = materials[rng.below(3)]
   lines = List.filled_by(12, _ => ModelLine.draw(model, material, edit rng))
 
@@ -241,9 +236,9 @@ test "just the lines that a model refuses are refused, and the rest print their 
   }
 
   if not faulty.is_empty() {
-    refusal = judge(card, job_of(material, lines))
+    refusal = verdict_on(model.text, job_of(material, lines))
     expect refusal.exit_code == 1
-    expect refusal.report.lines()[1..].map(line => Text(line.cut(':').0)) == faulty
+    expect refusal.stdout.lines()[1..].map(line => Text(line.cut(':').0)) == faulty
   }
 
   good = lines.filter(line => line.settings is not none)
@@ -255,11 +250,11 @@ test "just the lines that a model refuses are refused, and the rest print their 
     expected.push(row)
   }
 
-  verdict = judge(card, job_of(material, good))
+  verdict = verdict_on(model.text, job_of(material, good))
   headings = ["Outline", "Line", "Operation"] + Knob.all.map(knob => knob.heading)
   expect verdict.exit_code == 0
-  expect printed_rows(verdict.report, headings).sorted() == expected.sorted()
-  expect judge(card, job_of("OAK", good)).exit_code == 1
+  expect printed_rows(verdict, headings).sorted() == expected.sorted()
+  expect verdict_on(model.text, job_of("OAK", good)).exit_code == 1
 }
 
 test "an operation that has lost its material line makes the card faulty" with scenarios {
@@ -300,27 +295,16 @@ test "a card that's cut short within its last line gives no verdict" with scenar
 }
 
 test "a card may end with CR, and a job needs no final line ending" {
-  card = cards.read(
-    "machine travel=200,spacing=0.1,\rmaterial ply\r"
-      + "  cut power=40..90,speed=1..30,passes=1..3 defaults power=70,passes=1,speed=12\r"
-  )
+  card = "machine travel=200,spacing=0.1,\rmaterial ply\r"
+    + "  cut power=40..90,speed=1..30,passes=1..3 defaults power=70,passes=1,speed=12\r"
 
-  expect judge(card, "material ply\nrect a 0,0 10,10 op=cut").report.lines() == [
-    "Material: ply",
-    "",
+  expect verdict_on(card, "material ply\nrect a 0,0 10,10 op=cut") == approved([
     "Step  Outline  Line  Operation  Power  Speed  Passes  Start  Seconds",
     "   1  a           2  cut           70     12       1  0,0        3.3",
     "",
     "Travel: 0.0 mm in 0.0 s",
     "Estimated time: 3 s",
-  ]
-}
-
-// The report on these outlines, which begin at line 2, for a machine with these further options.
-fn report_on(limits: Str, outlines: [Str]) -> CommandResult {
-  card = cards.read(shop.replace("spacing=0.1", "spacing=0.1,{limits}"))
-  verdict = judge(card, "material plywood-3mm\n{outlines.join("\n")}")
-  CommandResult { exit_code: verdict.exit_code, stdout: verdict.report }
+  ])
 }
 
 test "a mark that's repeated is refused, whatever its name and settings" {
@@ -392,15 +376,13 @@ test "one line's refusals are the bed, then a clash or a repeat, and then its se
 }
 
 test "a job may fill the bed and leave just the gap, on a card with an operation commented out" {
-  card = cards.read(
-    [
-      "machine travel=200,spacing=0.1,bed=60x60,gap=0.2",
-      "material ply",
-      "  cut power=40..90,speed=5..30,passes=1..3 defaults power=70,speed=12,passes=1",
-      "  # engrave power=10..50,speed=100..400,passes=1",
-      "  score power=5..30,speed=50..200,passes=1..2 defaults power=15,speed=100,passes=1\n",
-    ].join("\n")
-  )
+  card = [
+    "machine travel=200,spacing=0.1,bed=60x60,gap=0.2",
+    "material ply",
+    "  cut power=40..90,speed=5..30,passes=1..3 defaults power=70,speed=12,passes=1",
+    "  # engrave power=10..50,speed=100..400,passes=1",
+    "  score power=5..30,speed=50..200,passes=1..2 defaults power=15,speed=100,passes=1\n",
+  ].join("\n")
 
   job = [
     "material ply",
@@ -409,9 +391,7 @@ test "a job may fill the bed and leave just the gap, on a card with an operation
     "circle rim 30,30 29.8 op=score",
   ]
 
-  expect judge(card, job.join("\n")).report.lines() == [
-    "Material: ply",
-    "",
+  expect verdict_on(card, job.join("\n")) == approved([
     "Step  Outline  Line  Operation  Power  Speed  Passes  Start    Seconds",
     "   1  rim         4  score         15    100       1  59.8,30      1.9",
     "   2  hole        3  cut           70     12       1  59.8,30     15.6",
@@ -419,27 +399,11 @@ test "a job may fill the bed and leave just the gap, on a card with an operation
     "",
     "Travel: 133.8 mm in 0.7 s",
     "Estimated time: 38 s",
-  ]
-}
-
-// The report on these lines, which begin at line 2, under the card of the cases for parts.
-fn batch_report(limits: Str, lines: [Str]) -> CommandResult {
-  card = cards.read(
-    [
-      "machine travel=200,spacing=0.1,{limits}",
-      "material ply",
-      "  cut power=40..90,speed=5..30,passes=1..3 defaults power=70,speed=12,passes=1",
-      "  score power=5..30,speed=50..200,passes=1..2 defaults power=15,speed=100,passes=1",
-      "  engrave power=10..50,speed=100..400,passes=1..2 defaults power=25,speed=300,passes=1\n",
-    ].join("\n")
-  )
-
-  verdict = judge(card, "material ply\n{lines.join("\n")}\n")
-  CommandResult { exit_code: verdict.exit_code, stdout: verdict.report }
+  ])
 }
 
 test "a part that's never placed, a stray end and an empty part are refused" {
-  expect batch_report("", [
+  expect report_on("", [
     "rect base 0,0 50,50 op=cut",
     "part lid",
     "  rect edge 0,0 50,50 op=cut",
@@ -456,20 +420,13 @@ test "a part that's never placed, a stray end and an empty part are refused" {
 }
 
 test "a place line within a part that has no end is refused, and so is the part" {
-  expect batch_report("", ["part tag", "  rect edge 0,0 30,20 op=cut", "place tag 10,10"])
+  expect report_on("", ["part tag", "  rect edge 0,0 30,20 op=cut", "place tag 10,10"])
     == refused(["line 2: the part tag has no end", "line 4: a place line can't be within a part"])
 }
 
-fn approved(lines: [Str]) -> CommandResult {
-  CommandResult { stdout: "Material: ply\n\n{lines.join("\n")}\n" }
-}
-
 test "each outline of each copy is a step, with the line where it's drawn" {
-  expect batch_report("bed=600x400,gap=0.2", [
-    "part tag",
-    "  rect edge 0,0 30,20 op=cut,power=80,passes=2",
-    "  circle hole 5,5 2 op=cut",
-    "end",
+  expect report_on("bed=600x400,gap=0.2", [
+    tag_part,
     "place tag 10,10 copies=3,across=2,step=40x100",
   ])
     == approved([
@@ -487,7 +444,7 @@ test "each outline of each copy is a step, with the line where it's drawn" {
 }
 
 test "a part's settings are refused once, and each place line for its first misfit" {
-  expect batch_report("bed=600x400", [
+  expect report_on("bed=600x400", [
     "part coaster",
     "  circle edge 45,45 45 op=cut,power=95",
     "  rect logo 30,35 60,55 op=engrave",
@@ -503,7 +460,7 @@ test "a part's settings are refused once, and each place line for its first misf
 }
 
 test "copies are mirrored, and then turned" {
-  expect batch_report("", [
+  expect report_on("", [
     "part flag",
     "  polygon edge 2,1 32,1 2,21 op=cut",
     "  circle dot 8,6 2 op=engrave",
@@ -530,7 +487,7 @@ test "copies are mirrored, and then turned" {
 }
 
 test "a copy may lie in another's hole, and on a larger piece" {
-  expect batch_report("bed=100x100,gap=0.2", [
+  expect report_on("bed=100x100,gap=0.2", [
     "rect sheet 0,0 100,100 op=cut",
     "part ring",
     "  circle rim 0,0 40 op=cut",
@@ -557,7 +514,7 @@ test "a copy may lie in another's hole, and on a larger piece" {
 }
 
 test "the gap and repeats are judged between copies, and against later lines" {
-  expect batch_report("gap=0.2", [
+  expect report_on("gap=0.2", [
     "part tile",
     "  rect edge 0,0 20,10 op=cut",
     "end",
@@ -576,7 +533,7 @@ test "the gap and repeats are judged between copies, and against later lines" {
 }
 
 test "each faulty place line is refused, and uses no numbers" {
-  expect batch_report("bed=600x400", [
+  expect report_on("bed=600x400", [
     "part tag",
     "  rect edge 0,0 30,20 op=cut",
     "  circle hole 5,5 2 op=cut,pases=2",
@@ -599,14 +556,30 @@ test "each faulty place line is refused, and uses no numbers" {
     ])
 }
 
+const plain_tag_part = """
+  part tag
+    rect edge 0,0 30,20 op=cut
+    circle hole 5,5 2 op=cut
+  end
+  """
+
+// Its band reaches 15 mm past its edge.
+const banded_tag_part = """
+  part tag
+    rect edge 0,0 30,20 op=cut
+    rect band 20,5 45,9 op=score
+  end
+  """
+
+const coaster_part = """
+  part coaster
+    circle edge 45,45 45 op=cut
+    rect logo 30,35 60,55 op=engrave
+  end
+  """
+
 test "whole copies are finished one at a time" {
-  expect batch_report("", [
-    "part coaster",
-    "  circle edge 45,45 45 op=cut",
-    "  rect logo 30,35 60,55 op=engrave",
-    "end",
-    "place coaster 5,5 copies=4,across=2,step=95x95,whole=yes",
-  ])
+  expect report_on("", [coaster_part, "place coaster 5,5 copies=4,across=2,step=95x95,whole=yes"])
     == approved([
       "Step  Outline          Line  Operation  Power  Speed  Passes  Start    Seconds",
       "   1  coaster[1].logo     4  engrave       25    300       1  35,40       20.0",
@@ -624,55 +597,38 @@ test "whole copies are finished one at a time" {
 }
 
 test "whole copies run in the order of their numbers, though the last is nearest" {
-  expect batch_report("", [
-    "part tag",
-    "  rect edge 0,0 30,20 op=cut,power=80,passes=2",
-    "  circle hole 5,5 2 op=cut",
-    "end",
-    "place tag 210,10 whole=yes,copies=3,step=-100x0",
+  expect report_on("", [tag_part, "place tag 210,10 whole=yes,copies=3,step=-100x0"]) == approved([
+    "Step  Outline      Line  Operation  Power  Speed  Passes  Start   Seconds",
+    "   1  tag[1].hole     4  cut           70     12       1  217,15      1.0",
+    "   2  tag[1].edge     3  cut           80     12       2  210,10     16.7",
+    "   3  tag[2].hole     4  cut           70     12       1  117,15      1.0",
+    "   4  tag[2].edge     3  cut           80     12       2  110,10     16.7",
+    "   5  tag[3].hole     4  cut           70     12       1  17,15       1.0",
+    "   6  tag[3].edge     3  cut           80     12       2  10,10      16.7",
+    "",
+    "Travel: 429.6 mm in 2.1 s",
+    "Estimated time: 55 s",
   ])
-    == approved([
-      "Step  Outline      Line  Operation  Power  Speed  Passes  Start   Seconds",
-      "   1  tag[1].hole     4  cut           70     12       1  217,15      1.0",
-      "   2  tag[1].edge     3  cut           80     12       2  210,10     16.7",
-      "   3  tag[2].hole     4  cut           70     12       1  117,15      1.0",
-      "   4  tag[2].edge     3  cut           80     12       2  110,10     16.7",
-      "   5  tag[3].hole     4  cut           70     12       1  17,15       1.0",
-      "   6  tag[3].edge     3  cut           80     12       2  10,10      16.7",
-      "",
-      "Travel: 429.6 mm in 2.1 s",
-      "Estimated time: 55 s",
-    ])
 }
 
 test "with whole=no, the nearest copy runs first" {
-  expect batch_report("", [
-    "part tag",
-    "  rect edge 0,0 30,20 op=cut,power=80,passes=2",
-    "  circle hole 5,5 2 op=cut",
-    "end",
-    "place tag 210,10 whole=no,copies=3,step=-100x0",
+  expect report_on("", [tag_part, "place tag 210,10 whole=no,copies=3,step=-100x0"]) == approved([
+    "Step  Outline      Line  Operation  Power  Speed  Passes  Start   Seconds",
+    "   1  tag[3].hole     4  cut           70     12       1  17,15       1.0",
+    "   2  tag[3].edge     3  cut           80     12       2  10,10      16.7",
+    "   3  tag[2].hole     4  cut           70     12       1  117,15      1.0",
+    "   4  tag[2].edge     3  cut           80     12       2  110,10     16.7",
+    "   5  tag[1].hole     4  cut           70     12       1  217,15      1.0",
+    "   6  tag[1].edge     3  cut           80     12       2  210,10     16.7",
+    "",
+    "Travel: 262.7 mm in 1.3 s",
+    "Estimated time: 54 s",
   ])
-    == approved([
-      "Step  Outline      Line  Operation  Power  Speed  Passes  Start   Seconds",
-      "   1  tag[3].hole     4  cut           70     12       1  17,15       1.0",
-      "   2  tag[3].edge     3  cut           80     12       2  10,10      16.7",
-      "   3  tag[2].hole     4  cut           70     12       1  117,15      1.0",
-      "   4  tag[2].edge     3  cut           80     12       2  110,10     16.7",
-      "   5  tag[1].hole     4  cut           70     12       1  217,15      1.0",
-      "   6  tag[1].edge     3  cut           80     12       2  210,10     16.7",
-      "",
-      "Travel: 262.7 mm in 1.3 s",
-      "Estimated time: 54 s",
-    ])
 }
 
 test "an ordinary outline may run between whole copies" {
-  expect batch_report("", [
-    "part tag",
-    "  rect edge 0,0 30,20 op=cut,power=80,passes=2",
-    "  circle hole 5,5 2 op=cut",
-    "end",
+  expect report_on("", [
+    tag_part,
     "place tag 10,10 copies=2,step=200x0,whole=yes",
     "circle disc 110,20 5 op=cut",
   ])
@@ -690,7 +646,7 @@ test "an ordinary outline may run between whole copies" {
 }
 
 test "nothing interrupts a single whole copy, even if it's on the way" {
-  expect batch_report("", [
+  expect report_on("", [
     "part ruler",
     "  rect edge 200,0 0,20 op=cut",
     "  circle hole 10,10 2 op=cut",
@@ -710,11 +666,8 @@ test "nothing interrupts a single whole copy, even if it's on the way" {
 }
 
 test "the whole copies of two lines may take turns" {
-  expect batch_report("", [
-    "part tag",
-    "  rect edge 0,0 30,20 op=cut,power=80,passes=2",
-    "  circle hole 5,5 2 op=cut",
-    "end",
+  expect report_on("", [
+    tag_part,
     "place tag 110,10 copies=2,step=200x0,whole=yes",
     "place tag 40,10 copies=2,step=200x0,mirror=yes,whole=yes",
   ])
@@ -735,11 +688,8 @@ test "the whole copies of two lines may take turns" {
 }
 
 test "whole follows the rules of the other options" {
-  expect batch_report("", [
-    "part tag",
-    "  rect edge 0,0 30,20 op=cut,power=80,passes=2",
-    "  circle hole 5,5 2 op=cut",
-    "end",
+  expect report_on("", [
+    tag_part,
     "place tag 0,0 whole=always",
     "place tag 0,30 whole=yes,whole=no",
     "place tag 0,60 whole",
@@ -756,11 +706,8 @@ test "whole follows the rules of the other options" {
 }
 
 test "each name runs right before its coaster" {
-  expect batch_report("", [
-    "part coaster",
-    "  circle edge 45,45 45 op=cut",
-    "  rect logo 30,35 60,55 op=engrave",
-    "end",
+  expect report_on("", [
+    coaster_part,
     "place coaster 5,5 copies=4,across=2,step=95x95,whole=yes",
     "rect name1 30,20 60,30 op=engrave",
     "rect name2 125,20 155,30 op=engrave",
@@ -793,22 +740,19 @@ test "each of 24 names runs right before its coaster, though the next name is ne
     "rect name{i + 1} {x + 30},{y + 20} {x + 60},{y + 30} op=engrave"
   })
 
-  report = batch_report("", [
-    "part coaster\ncircle edge 45,45 45 op=cut\nrect logo 30,35 60,55 op=engrave\nend",
+  report = report_on("", [
+    coaster_part,
     "place coaster 5,5 copies=24,across=6,step=95x95,whole=yes",
     names.join("\n"),
   ])
 
-  expect printed_rows(report.stdout, ["Outline"]).map(row => row[0].cut('.').0).join(" ")
+  expect printed_rows(report, ["Outline"]).map(row => row[0].cut('.').0).join(" ")
     == List.filled_by(24, i => "name{i + 1} coaster[{i + 1}] coaster[{i + 1}]").join(" ")
 }
 
 test "a copy that isn't whole may be a whole copy's extra work" {
-  expect batch_report("", [
-    "part tag",
-    "  rect edge 0,0 30,20 op=cut",
-    "  circle hole 5,5 2 op=cut",
-    "end",
+  expect report_on("", [
+    plain_tag_part,
     "part stamp",
     "  circle ring 0,0 3 op=score",
     "end",
@@ -833,11 +777,8 @@ test "a copy that isn't whole may be a whole copy's extra work" {
 }
 
 test "work on two whole copies is the extra work of neither, and nor is a cut around them" {
-  expect batch_report("", [
-    "part tag",
-    "  rect edge 0,0 30,20 op=cut",
-    "  circle hole 5,5 2 op=cut",
-    "end",
+  expect report_on("", [
+    plain_tag_part,
     "place tag 110,10 copies=2,step=-100x0,whole=yes",
     "rect band 35,26 115,28 op=score",
     "circle window 28,18 3 op=cut",
@@ -866,15 +807,15 @@ fn no_safe_order(line: Int, work: Str, drawn_on: Int, piece: Str) -> Text {
 }
 
 test "whole copies are refused if a later one marks an earlier one, but not the other way round" {
-  part = "part tag\nrect edge 0,0 30,20 op=cut\nrect band 20,5 45,9 op=score\nend"
-  expect batch_report("", [part, "place tag 0,0 copies=3,step=-40x0,whole=yes"])
+  expect report_on("", [banded_tag_part, "place tag 0,0 copies=3,step=-40x0,whole=yes"])
     == refused([no_safe_order(6, "score tag[2].band", 4, "tag[1].edge")])
-  expect batch_report("", [part, "place tag 0,0 copies=3,step=-40x0"]).exit_code == 0
-  expect batch_report("", [part, "place tag 0,0 copies=3,step=40x0,whole=yes"]).exit_code == 0
+  expect report_on("", [banded_tag_part, "place tag 0,0 copies=3,step=-40x0"]).exit_code == 0
+  expect report_on("", [banded_tag_part, "place tag 0,0 copies=3,step=40x0,whole=yes"]).exit_code
+    == 0
 }
 
 test "whole copies are refused if a background bleeds onto the copy before" {
-  expect batch_report("", [
+  expect report_on("", [
     "part p\nrect e 0,0 10,10 op=cut\nrect bg -1,-1 11,11 op=engrave\nend",
     "place p 5,5 copies=2,step=11x0,whole=yes",
   ]) == refused([no_safe_order(6, "engrave p[2].bg", 4, "p[1].e")])
@@ -888,18 +829,17 @@ test "a whole copy is refused if another cut has to run between two of its own" 
     "rect sheet 0,0 200,100 op=cut",
   ].join("\n")
 
-  expect batch_report("", [lines, "circle groove 50,50 20 op=cut"])
+  expect report_on("", [lines, "circle groove 50,50 20 op=cut"])
     == refused([no_safe_order(6, "cut groove", 9, "ring[1].rim")])
-  expect batch_report("", [lines, "circle groove 50,50 20 op=score"]).exit_code == 0
-  expect batch_report("", [lines, "circle groove 50,50 20 op=cut,power=95"])
+  expect report_on("", [lines, "circle groove 50,50 20 op=score"]).exit_code == 0
+  expect report_on("", [lines, "circle groove 50,50 20 op=cut,power=95"])
     == refused(["line 9: power=95 is beyond the card's limits of 40..90"])
 }
 
 test "two lines whose whole copies mark each other are both refused, and either may give way" {
-  part = "part tag\nrect edge 0,0 30,20 op=cut\nrect band 20,5 45,9 op=score\nend"
   (left, right) = (each("yes", "no"), each("yes", "no"))
-  report = batch_report("", [
-    part,
+  report = report_on("", [
+    banded_tag_part,
     "place tag 0,0 whole={left}",
     "place tag 70,0 mirror=yes,whole={right}",
   ])
@@ -1025,8 +965,8 @@ test "a job with parts is approved, ordered, timed or refused as if it were writ
   job = ModelJob.draw(mm, [2, 30, 100][rng.below(3)], edit rng)
   (side, gap) = ((600.0 * mm).to_fixed(3), mm.to_fixed(3))
   limits = ["", "bed={side}x{side}", "bed={side}x{side},gap={gap}"][rng.below(3)]
-  placed = batch_report(limits, [job.lines.join("\n")])
-  by_hand = batch_report(limits, [job.by_hand.join("\n")])
+  placed = report_on(limits, [job.lines.join("\n")])
+  by_hand = report_on(limits, [job.by_hand.join("\n")])
   expect placed.exit_code == by_hand.exit_code
   if placed.exit_code != 0 {
     expect placed.stdout.lines()[1..].map(line => Text(line.trim()))
@@ -1035,9 +975,9 @@ test "a job with parts is approved, ordered, timed or refused as if it were writ
   }
 
   headings = ["Step", "Outline", "Operation", "Power", "Speed", "Passes", "Start", "Seconds"]
-  expect printed_rows(placed.stdout, headings) == printed_rows(by_hand.stdout, headings)
-  expect printed_rows(placed.stdout, ["Line"]).map(row => row[0])
-    == printed_rows(by_hand.stdout, ["Line"]).map(row => "{job.origin_of(row[0]).0}")
+  expect printed_rows(placed, headings) == printed_rows(by_hand, headings)
+  expect printed_rows(placed, ["Line"]).map(row => row[0])
+    == printed_rows(by_hand, ["Line"]).map(row => "{job.origin_of(row[0]).0}")
   expect placed.stdout.lines().last_items(2) == by_hand.stdout.lines().last_items(2)
 }
 
@@ -1045,7 +985,7 @@ test "a job with parts is approved, ordered, timed or refused as if it were writ
 fn ModelJob.report(self, whole_lines: [Int]) -> CommandResult {
   var lines = copy @lines
   for line in whole_lines { lines[line - 2].add(",whole=yes") }
-  batch_report("", [lines.join("\n")])
+  report_on("", [lines.join("\n")])
 }
 
 // An approved job, whose copies and outlines often lie on one another.
@@ -1128,8 +1068,8 @@ test "whole copies run safely, in turn, unchanged and right after their extra wo
   report = job.report(whole_lines)
   expect report.exit_code == 0
   headings = ["Outline", "Line", "Operation", "Power", "Speed", "Passes", "Start", "Seconds"]
-  rows = printed_rows(report.stdout, headings)
-  expect rows.sorted() == printed_rows(job.report([]).stdout, headings).sorted()
+  rows = printed_rows(report, headings)
+  expect rows.sorted() == printed_rows(job.report([]), headings).sorted()
 
   names = rows.map(row => row[0])
   for work in job.outlines {
