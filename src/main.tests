@@ -1,8 +1,9 @@
 // These tests run the real main on a simulated machine.
-import random { Rng }
+import random
 import server/scenarios { CommandResult, run_command, write_file }
+import ./end_to_end/card_model { Knob, ModelCard, ModelLine, job_of, materials }
 import ./end_to_end/helpers { approved, printed_rows, refused, report_on, tag_part }
-import ./sketches { Sketch, Spot }
+import ./end_to_end/job_model { ModelJob, has_safe_order }
 
 const shop: Str = embed "../examples/shop.card"
 const tag: Str = embed "../examples/tag.job"
@@ -93,103 +94,6 @@ test "a damaged card or job never causes a panic" (is_card: Bool, position: u16,
   card = cards.read(if is_card { text } else { shop }) catch _ { return }
   verdict = judge(card, if is_card { tag } else { text })
   expect verdict.report.contains("Estimated time") == (verdict.exit_code == 0)
-}
-
-// The model keeps each setting as a whole number of thousandths.
-table Knob | heading: Str | step: Int | largest: Int {
-  power    | "Power"      | 1         | 100_000
-  speed    | "Speed"      | 1         | 2_000_000
-  passes   | "Passes"     | 1000      | 40_000
-}
-
-data Range { low: Int, high: Int, default: Int? }
-
-const materials: List<Text> = ["oak", "Oak", "oak-3mm"]
-const operations: List<Text> = ["cut", "score", "engrave"]
-
-// For each material and operation that's allowed, `ranges` has a range for each knob.
-data ModelCard { text: Text, ranges: Map<(Text, Text), List<Range>> }
-
-// `settings` is none if the line has to be refused.
-data ModelLine { operation: Text, options: Text, settings: List<Text>? }
-
-fn spelled(thousandths: Int) -> Text { "{F64(thousandths) / 1000.0}" }
-
-fn Knob.between(self, low: Int, high: Int, edit rng: Rng) -> Int {
-  low + @step * rng.below((high - low) / @step + 1)
-}
-
-fn ModelCard.draw(edit rng: Rng) -> ModelCard {
-  var card = ModelCard { text: "machine travel=200,spacing=0.1\n", ranges: Map() }
-  for material in materials {
-    card.text.add("material {material}\n")
-    for operation in operations {
-      if rng.below(8) == 0 { continue }
-      var ranges = List<Range>(), limits = List<Text>(), defaults = List<Text>()
-      for knob in Knob.all {
-        low = knob.between(knob.step, knob.largest, edit rng)
-        high = if rng.below(4) == 0 { low } else { knob.between(low, knob.largest, edit rng) }
-        default: Int? = if rng.below(3) == 0 { none } else { knob.between(low, high, edit rng) }
-        ranges.push(Range { low, high, default })
-        limits.push(
-          "{knob.name}={spelled(low)}" + (if low == high { "" } else { "..{spelled(high)}" })
-        )
-        if default is some(value) { defaults.push("{knob.name}={spelled(value)}") }
-      }
-
-      rng.shuffle(edit limits)
-      card.text.add("{operation} {limits.join(",")}")
-      card.text.add(if defaults.is_empty() { "\n" } else { " defaults {defaults.join(",")}\n" })
-      card.ranges[(material, operation)] = ranges
-    }
-  }
-
-  card
-}
-
-// Most lines are good. The rest are just past a limit, lack a setting, or have a slip in them.
-fn ModelLine.draw(card: ModelCard, material: Text, edit rng: Rng) -> ModelLine {
-  operation = operations[rng.below(3)]
-  ranges = card.ranges.get((material, operation))
-    else return ModelLine { operation, options: "op={operation}", settings: none }
-
-  var items: List<Text> = ["op={operation}"], allowed = List<Text>()
-  for knob in Knob.all {
-    Range { low, high, default } = ranges[Int(knob)]
-    chosen: Int? = match rng.below(40) {
-      0 => low - knob.step
-      1 => high + knob.step
-      2..=7 => low
-      8..=13 => high
-      14..=23 => none
-      else => knob.between(low, high, edit rng)
-    }
-
-    if chosen is some(value) { items.push("{knob.name}={spelled(value)}") }
-    if (chosen else default) is some(value) and low <= value <= high {
-      allowed.push(spelled(value))
-    }
-  }
-
-  has_slip = rng.below(8) == 0
-  if has_slip {
-    item = items[rng.below(items.size)]
-    items.push([item, item.replace("=", "s="), item.upper_ascii()][rng.below(3)])
-  }
-
-  rng.shuffle(edit items)
-  is_good = allowed.size == ranges.size and not has_slip
-  ModelLine { operation, options: items.join(","), settings: if is_good { allowed } else { none } }
-}
-
-// The outlines are apart, and don't run in the order of their lines.
-fn job_of(material: Str, lines: [ModelLine]) -> Text {
-  var job = ""
-  for i, line in lines {
-    job.add("circle n{i + 1} {i * 7 % 23 * 10},0 1 {line.options}\n")
-  }
-
-  "{job}material {material}\n"
 }
 
 const line_endings: List<Text> = [
@@ -853,110 +757,6 @@ test "two lines whose whole copies mark each other are both refused, and either 
   }
 }
 
-// The model writes each job twice: with parts, and with every copy written out by hand.
-data ModelOutline { name: Text, sketch: Sketch, options: Text, line: Int }
-data ModelPart { name: Text, outlines: List<ModelOutline>, copies: Int = 0 }
-
-// `origins` has, for each line that's written by hand, the line that draws it and the line that
-// it counts as. Both jobs begin at line 2.
-data ModelJob {
-  mm: F64,
-  lines: List<Text> = [],
-  by_hand: List<Text> = [],
-  outlines: List<ModelOutline> = [],
-  origins: Map<Text, (Int, Int)> = Map(),
-}
-
-fn ModelJob.next_line(self) -> Int { @lines.size + 2 }
-
-fn ModelJob.draw_outline(edit self, around: Spot, edit rng: Rng) -> ModelOutline {
-  line = @next_line()
-  options = ["op=cut", "op=cut,passes=2,speed=7", "op=score,power=9", "op=engrave"][rng.below(4)]
-  sketch = Sketch.draw(edit rng).moved(around)
-  @lines.push(sketch.line("n{line}", options, @mm))
-  ModelOutline { name: "n{line}", sketch, options, line }
-}
-
-fn ModelJob.write_out(edit self, outline: ModelOutline, counts_as: Int) {
-  @origins["{@by_hand.size + 2}"] = (outline.line, counts_as)
-  @by_hand.push(outline.sketch.line(outline.name, outline.options, @mm))
-  @outlines.push(outline)
-}
-
-fn ModelJob.place(edit self, edit part: ModelPart, origin: Spot, step: Spot, edit rng: Rng) {
-  (copies, across) = (1 + rng.below(5), 1 + rng.below(5))
-  (is_mirrored, turns) = (rng.below(2) == 0, rng.below(4))
-  var items: List<Text> = ["step={step.word(@mm).replace(",", "x")}"]
-  if copies > 1 { items.push("copies={copies}") }
-  if across < copies { items.push("across={across}") }
-  if is_mirrored { items.push("mirror=yes") }
-  if turns > 0 { items.push("turn={90 * turns}") }
-  rng.shuffle(edit items)
-  line = @next_line()
-  @lines.push("place {part.name} {origin.word(@mm)} {items.join(",")}")
-
-  var here = origin
-  for made in 1..=copies {
-    part.copies += 1
-    for outline in part.outlines {
-      var sketch = if is_mirrored { outline.sketch.mirrored() } else { outline.sketch }
-      for _ in 0..turns { sketch = sketch.turned() }
-      name = "{part.name}[{part.copies}].{outline.name}"
-      @write_out(ModelOutline { ..outline, name, sketch: sketch.moved(here) }, line)
-    }
-
-    here = if made % across == 0 {
-      Spot { x: origin.x, y: here.y + step.y }
-    } else {
-      Spot { x: here.x + step.x, y: here.y }
-    }
-  }
-}
-
-// The wider the spread, the likelier the job is to be approved.
-fn ModelJob.draw(mm: F64, spread: Int, edit rng: Rng) -> ModelJob {
-  (zero, middle) = (Spot { x: 0.0, y: 0.0 }, Spot { x: 300.0, y: 300.0 })
-  var job = ModelJob { mm }, drawn = List<ModelPart>()
-  for name in ["a", "end"] {
-    job.lines.push("part {name}")
-    outlines = List.filled_by(1 + rng.below(3), _ => job.draw_outline(zero, edit rng))
-    drawn.push(ModelPart { name, outlines })
-    job.lines.push("end")
-    for round in 0..1 + rng.below(2) {
-      which = if round == 0 { drawn.size - 1 } else { rng.below(drawn.size) }
-      (origin, step) = (middle.nudged(2 * spread, edit rng), zero.nudged(spread, edit rng))
-      job.place(edit drawn[which], origin, step, edit rng)
-      if rng.below(2) == 0 {
-        outline = job.draw_outline(origin.nudged(spread / 4, edit rng), edit rng)
-        job.write_out(outline, outline.line)
-      }
-    }
-  }
-
-  job
-}
-
-fn ModelJob.origin_of(self, line_by_hand: Str) -> (Int, Int) {
-  @origins.get(line_by_hand) else panic("every line by hand has an origin")
-}
-
-// The refusals of the job by hand, on the lines that they count as, and one for each place line.
-fn ModelJob.expected_refusals(self, report_by_hand: Str) -> List<Text> {
-  var expected = List<Text>(), seen = Set<Int>()
-  for refusal in report_by_hand.lines()[1..] {
-    var words = refusal.words().map(word => Text(word))
-    (drawn_at, line) = @origin_of(words[1].trim_suffix(":"))
-    if drawn_at != line and seen.has(line) { continue }
-    seen.add(line)
-    words[1] = "{line}:"
-    last = words.size - 1
-    if words[last - 1] == "line" { words[last] = "{@origin_of(words[last]).1}" }
-    expected.push(words.join(" "))
-  }
-
-  expected
-}
-
 test "a job with parts is approved, ordered, timed or refused as if it were written out by hand" (
   seed: u64,
 ) {
@@ -979,73 +779,6 @@ test "a job with parts is approved, ordered, timed or refused as if it were writ
   expect printed_rows(placed, ["Line"]).map(row => row[0])
     == printed_rows(by_hand, ["Line"]).map(row => "{job.origin_of(row[0]).0}")
   expect placed.stdout.lines().last_items(2) == by_hand.stdout.lines().last_items(2)
-}
-
-// The report on the job, with whole=yes on these place lines.
-fn ModelJob.report(self, whole_lines: [Int]) -> CommandResult {
-  var lines = copy @lines
-  for line in whole_lines { lines[line - 2].add(",whole=yes") }
-  report_on("", [lines.join("\n")])
-}
-
-// An approved job, whose copies and outlines often lie on one another.
-fn ModelJob.draw_crowded(edit rng: Rng) -> ModelJob {
-  (zero, spread) = (Spot { x: 0.0, y: 0.0 }, [4, 15, 40][rng.below(3)])
-  var job = ModelJob { mm: 1.0 }
-  while job.outlines.size < 20 {
-    var larger = copy job, part = ModelPart { name: "p{job.next_line()}", outlines: [] }
-    if rng.below(3) == 0 {
-      outline = larger.draw_outline(zero.nudged(spread, edit rng), edit rng)
-      larger.write_out(outline, outline.line)
-    } else {
-      larger.lines.push("part {part.name}")
-      part.outlines = List.filled_by(1 + rng.below(3), _ => larger.draw_outline(zero, edit rng))
-      larger.lines.push("end")
-      for _ in 0..1 + rng.below(2) {
-        (origin, step) = (zero.nudged(spread, edit rng), zero.nudged(spread, edit rng))
-        larger.place(edit part, origin, step, edit rng)
-      }
-    }
-
-    if larger.report([]).exit_code == 0 { job = larger }
-  }
-
-  job
-}
-
-// What has to run with no interruption: a whole copy, or else one outline.
-data ModelTask { whole_line: Int?, outlines: List<ModelOutline> }
-
-// In the order that they're written, so each line's copies are in the order of their numbers.
-fn ModelJob.tasks(self, whole_lines: [Int]) -> List<ModelTask> {
-  var tasks = Map<Text, ModelTask>()
-  for at, outline in @outlines {
-    line = @origin_of("{at + 2}").1
-    whole_line: Int? = if whole_lines.has(line) { line } else { none }
-    name = if whole_line is none { outline.name[..] } else { outline.name.cut('.').0 }
-    tasks.get_or_insert(name, ModelTask { whole_line, outlines: [] }).outlines.push(outline)
-  }
-
-  tasks.values()
-}
-
-fn ModelOutline.burns(self, piece: ModelOutline) -> Bool {
-  piece.options.starts_with("op=cut") and @sketch.burns(piece.sketch, @options == "op=engrave")
-}
-
-// Doing a task never holds another up, so it doesn't matter which is taken first.
-fn has_safe_order(tasks: [ModelTask]) -> Bool {
-  for at, task in tasks {
-    is_early =
-      task.whole_line is not none and tasks[..at].any(other => other.whole_line == task.whole_line)
-    others = tasks[..at] + tasks[at + 1..]
-    work = others.flat_map(other => other.outlines)
-    if not is_early and not work.any(each => task.outlines.any(piece => each.burns(piece))) {
-      return has_safe_order(others)
-    }
-  }
-
-  tasks.is_empty()
 }
 
 test "whole copies run safely, in turn, unchanged and right after their extra work, if they can" (
@@ -1090,19 +823,4 @@ test "whole copies run safely, in turn, unchanged and right after their extra wo
     extra = task.extra_work(tasks).map(outline => outline.step_in(names)).sorted()
     expect extra == List.filled_by(extra.size, i => steps[0] - extra.size + i)
   }
-}
-
-fn ModelTask.waits_for(self, work: ModelOutline) -> Bool {
-  @outlines.any(piece => work.burns(piece))
-}
-
-// What's in no whole copy, and has to run before a cut of this one and of no other.
-fn ModelTask.extra_work(self, tasks: [ModelTask]) -> List<ModelOutline> {
-  whole = tasks.filter(task => task.whole_line is not none)
-  others = tasks.filter(task => task.whole_line is none).flat_map(task => task.outlines)
-  others.filter(work => @waits_for(work) and whole.count(task => task.waits_for(work)) == 1)
-}
-
-fn ModelOutline.step_in(self, names: [Text]) -> Int {
-  names.find(@name) else panic("every outline has a row")
 }
