@@ -1,7 +1,7 @@
 // Tests of the command: its files, its exit codes and what it sends to the terminal. Most run the
 // real main on a simulated machine. The tests of what a report says are in end_to_end/.
 import server/scenarios { CommandResult, run_command, write_file }
-import ./end_to_end/helpers { refused }
+import ./end_to_end/helpers { refused, shop_card }
 
 const shop: Str = embed "../examples/shop.card"
 const tag: Str = embed "../examples/tag.job"
@@ -70,6 +70,18 @@ test "a missing file or a faulty card gives no verdict" with scenarios {
     expect run_command("card tag") == CommandResult {
       exit_code: 2,
       stderr: "lasercheck: the card can't be used: there's no machine line\n",
+    }
+  })
+}
+
+test "a gap beyond the allowed lengths makes the card faulty" with scenarios {
+  with_tool(() => {
+    write_file("card", shop_card("gap=100000.001"))
+    write_file("job", "material ply\nrect a 0,0 10,10 op=cut\n")
+    expect run_command("card job") == CommandResult {
+      exit_code: 2,
+      stderr: "lasercheck: the card can't be used: line 1: "
+        + "the gap \"100000.001\" isn't a length from 0.001 to 100000 mm, with up to 3 decimals\n",
     }
   })
 }

@@ -3,7 +3,29 @@ import random
 import ../cards
 import ../main { verdict_on }
 import ./card_model { Knob, ModelCard, ModelLine, job_of, materials }
-import ./helpers { approved, printed_rows, shop_card }
+import ./helpers { approved, printed_rows, refused, report_on, shop_card }
+
+test "each line is refused for its own fault in its options, or against its material's recipe" {
+  job = [
+    "material slate",
+    "rect a 0,0 10,10 op=cut",
+    "rect b 20,0 30,10 op=engrave",
+    "rect c 40,0 50,10 op=engrave,power=30,power=30",
+    "rect d 60,0 70,10 op=engrave, power=30",
+    "rect e 80,0 90,10 power=30",
+    "rect f 100,0 110,10 op=engrave,power=60.001",
+    "rect g 120,0 130,10 op=engrave,power=60,",
+  ]
+
+  expect verdict_on(shop_card(), job.join("\n")) == refused([
+    "line 2: the card doesn't allow op=cut on this material",
+    "line 3: power isn't given, and the card has no default for it",
+    "line 4: power is given more than once",
+    "line 5: the options have to come last, with commas and no spaces between them",
+    "line 6: op isn't given, and it has no default",
+    "line 7: power=60.001 is beyond the card's limits of 20..60",
+  ])
+}
 
 test "just the lines that a model refuses are refused, and the rest print their own settings" (
   seed: u64,
@@ -47,6 +69,16 @@ test "the times are those of the card's own machine, and a start keeps its signs
   // That's 80 lines of 100 mm at 200 mm/s.
   expect printed_rows(report, ["Start", "Seconds"]) == [["-30,-40", "40.0"]]
   expect report.stdout.ends_with("Travel: 50.0 mm in 2.0 s\nEstimated time: 42 s\n")
+}
+
+test "a number may have an exponent or a sign, and a long job is timed in hours" {
+  expect report_on("", ["rect photo 120,160 520,460 op=engrave,speed=2e2,passes=+2"]) == approved([
+    "Step  Outline  Line  Operation  Power  Speed  Passes  Start    Seconds",
+    "   1  photo       2  engrave       25    200       2  120,160  12000.0",
+    "",
+    "Travel: 200.0 mm in 1.0 s",
+    "Estimated time: 3 h 20 min 1 s",
+  ])
 }
 
 test "a card may end with CR, and a job needs no final line ending" {

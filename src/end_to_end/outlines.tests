@@ -1,6 +1,6 @@
-// Where outlines may lie: on the bed, apart from other cuts, and not on the same mark.
+// Where outlines may lie, which the bed, the gap and repeats decide, and which of them run first.
 import ../main { verdict_on }
-import ./helpers { approved, refused, report_on }
+import ./helpers { approved, refused, report_on, shop_card }
 
 test "a mark that's repeated is refused, whatever its name and settings" {
   expect report_on("", [
@@ -94,5 +94,39 @@ test "a job may fill the bed and leave just the gap, on a card with an operation
     "",
     "Travel: 133.8 mm in 0.7 s",
     "Estimated time: 38 s",
+  ])
+}
+
+test "with an unlisted material, the bed and the cuts are judged, but not the settings" {
+  job = [
+    "rect a 0,0 30,10 op=cut,power=99",
+    "circle b 30,5 2 op=cut",
+    "material pvc",
+    "rect c 590,0 601,10 op=score",
+    "material ply",
+  ]
+
+  expect verdict_on(shop_card("bed=600x400"), job.join("\n")) == refused([
+    "line 2: the cut b crosses or touches the cut a on line 1",
+    "line 3: pvc isn't on the card (it lists ply, slate)",
+    "line 4: c goes beyond the bed of 600 x 400 mm",
+    "line 5: the job already has a material",
+  ])
+}
+
+test "an engraving over a piece runs first, but not a score around it, with any line endings" {
+  job = "rect piece 10,10 20,20 op=cut # the piece\r"
+    + "rect fill 25,25 5,5 op=engrave\r\n"
+    + "rect border 60,60 2,2 op=score,\u{2028}"
+    + "material ply\n"
+
+  expect verdict_on(shop_card(), job) == approved([
+    "Step  Outline  Line  Operation  Power  Speed  Passes  Start  Seconds",
+    "   1  fill        2  engrave       25    300       1  25,25     13.3",
+    "   2  piece       1  cut           70     12       1  10,10      3.3",
+    "   3  border      3  score         15    100       1  60,60      2.3",
+    "",
+    "Travel: 127.3 mm in 0.6 s",
+    "Estimated time: 20 s",
   ])
 }

@@ -157,6 +157,31 @@ test "each faulty place line is refused, and uses no numbers" {
     ])
 }
 
+test "each faulty length or shape is refused, on an outline's line or on a place line" {
+  expect report_on("", [
+    "rect a 0,0 100000.001,10 op=cut",
+    "circle b 5,5 0 op=cut",
+    "polygon c 0,0 9,9 9,0 0,9 op=cut",
+    "polygon 0,0 9,0 9,9 0,9 op=cut",
+    "part p",
+    "  rect e 0,0 30,20 op=cut",
+    "end",
+    "place p 0,0 copies=2,step=40",
+    "place p 0,0 copies=2,step=40x0.0001",
+    "place p 99970.001,0",
+    "place p 99970,0",
+  ])
+    == refused([
+      `line 2: "100000.001" isn't a length from -100000 to 100000 mm, with up to 3 decimals`,
+      "line 3: the radius has to be above 0",
+      "line 4: the polygon crosses or touches itself",
+      `line 5: expected the polygon's name, with no "," in it, but found "0,0"`,
+      `line 9: expected step=DXxDY, but found "40"`,
+      `line 10: "0.0001" isn't a length from -100000 to 100000 mm, with up to 3 decimals`,
+      "line 11: a copy would have a corner or center beyond -100000 to 100000 mm",
+    ])
+}
+
 test "a job with parts is approved, ordered, timed or refused as if it were written out by hand" (
   seed: u64,
 ) {

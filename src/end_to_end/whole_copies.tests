@@ -248,6 +248,32 @@ test "work on two whole copies is the extra work of neither, and nor is a cut ar
     ])
 }
 
+test "work on a whole copy that lies within another's cut is the extra work of neither" {
+  expect report_on("", [
+    "part tray",
+    "  rect edge 0,0 200,60 op=cut",
+    "end",
+    "part tag",
+    "  rect edge 0,40 30,0 op=cut",
+    "end",
+    "place tray 2,2 whole=yes",
+    "place tag 120,10 copies=2,step=-100x0,whole=yes",
+    "circle name1 135,16 3 op=engrave",
+    "circle name2 35,16 3 op=engrave",
+  ])
+    == approved([
+      "Step  Outline       Line  Operation  Power  Speed  Passes  Start   Seconds",
+      "   1  name2           11  engrave       25    300       1  38,16       0.9",
+      "   2  name1           10  engrave       25    300       1  138,16      0.9",
+      "   3  tag[1].edge      6  cut           70     12       1  120,50     11.7",
+      "   4  tag[2].edge      6  cut           70     12       1  20,50      11.7",
+      "   5  tray[1].edge     3  cut           70     12       1  2,2        43.3",
+      "",
+      "Travel: 331.0 mm in 1.7 s",
+      "Estimated time: 1 min 10 s",
+    ])
+}
+
 fn no_safe_order(line: Int, work: Str, drawn_on: Int, piece: Str) -> Text {
   "line {line}: whole=yes leaves no safe order, since the {work}, drawn on line {drawn_on}, "
     + "has to run before the cut {piece}"
@@ -281,6 +307,18 @@ test "a whole copy is refused if another cut has to run between two of its own" 
   expect report_on("", [lines, "circle groove 50,50 20 op=score"]).exit_code == 0
   expect report_on("", [lines, "circle groove 50,50 20 op=cut,power=95"])
     == refused(["line 9: power=95 is beyond the card's limits of 40..90"])
+}
+
+test "a cut between two of a whole copy's own is blamed on just that copy's line" {
+  expect report_on("", [
+    "part ring",
+    "  circle rim 0,0 40 op=cut",
+    "  circle bore 0,0 10 op=cut",
+    "end",
+    "place ring 50,50 whole=yes",
+    "place ring 150,50 whole=yes",
+    "circle groove 150,50 20 op=cut",
+  ]) == refused([no_safe_order(7, "cut groove", 8, "ring[2].rim")])
 }
 
 test "two lines whose whole copies mark each other are both refused, and either may give way" {
