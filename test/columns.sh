@@ -1,10 +1,7 @@
 #!/bin/sh
 # Runs 10,000 outlines in long columns and rows through the built program. Each layout has to take
 # about as long as a square grid, which is a second or two.
-set -e
-set -u
-
-shop=$(dirname "$0")/../examples/shop.card
+. "$(dirname "$0")/helpers.sh"
 
 # part CORNER HOLE prints the top of a job, whose part is a tag with a hole.
 part() {
@@ -13,14 +10,12 @@ part() {
 
 # The limit is in processor time, and comes from the grid's, so that a slow or busy machine passes.
 { part 3,2 2,1; echo "place p 0,0 copies=5000,across=70,step=4x3"; } > job
-("$PROGRAM" "$shop" job > out; times > spent)
+(expect_exit 0 "$shop" job; times > spent)
 limit=$(awk 'NR == 2 { split($1, time, "m"); print int(4 * (60 * time[1] + time[2])) + 2 }' spent)
 
 expect_quick() {
-  (ulimit -t "$limit"; exec "$PROGRAM" "$shop" job > out) ||
-    { echo "exit code $?, with a limit of $limit s"; head -n 12 job; exit 1; }
-
-  [ "$(grep -c '^ *[0-9]' out)" = "$1" ]
+  (ulimit -t "$limit"; expect_exit 0 "$shop" job) || fail "The limit was $limit s."
+  expect_steps "$1"
 }
 
 # Checks that the travel is within 1% of what a search with no limit on its time finds, in mm.

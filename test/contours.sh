@@ -1,8 +1,7 @@
 #!/bin/sh
 # Runs jobs whose outlines have many corners through the built program. Each takes a few seconds,
 # and would take minutes if every edge were compared with every other.
-set -e
-set -u
+. "$(dirname "$0")/helpers.sh"
 
 # Prints wavy outlines with these operations in turn, from the outermost to the innermost.
 contours() {
@@ -21,14 +20,10 @@ contours() {
   }'
 }
 
-shop=$(dirname "$0")/../examples/shop.card
-
 # Checks that the job is approved in time, that each level runs once, and none after a cut around it.
 expect_safe() {
   contours "$@" > job
-  timeout 60 "$PROGRAM" "$shop" job > out ||
-    { echo "contours $*: exit code $?, where 124 means that it took over a minute"; exit 1; }
-
+  expect_exit 0 "$shop" job
   awk -v count="$1" '
     $1 ~ /^[0-9]+$/ {
       level = substr($2, 7) + 0
@@ -43,8 +38,10 @@ expect_safe() {
 expect_safe 200 2000 cut  # A relief map, which is stacked from rings.
 
 # It's checked in time with a bed and a gap too, and runs the same.
-sed '/^machine/s/$/,bed=800x800,gap=0.2/' "$shop" > card
-timeout 60 "$PROGRAM" card job | cmp - out
+mv out without-limits
+shop_with bed=800x800,gap=0.2 > card
+expect_exit 0 card job
+cmp without-limits out
 
 expect_safe 200 4000 "cut score engrave"  # Marks are compared with cuts in the same way.
 expect_safe 1 1000000 cut  # A traced picture, whose edges are compared with its own.

@@ -1,44 +1,31 @@
 #!/bin/sh
-# Tests the output and exit codes of the built program, $PROGRAM. It runs in an empty folder.
-set -e
-set -u
-
-# Runs a command, saves what it prints in the files out and err, and checks its exit code.
-expect_exit() {
-  expected_code=$1
-  shift
-  code=0
-  "$@" > out 2> err || code=$?
-  if [ "$code" != "$expected_code" ]; then
-    echo "$*: expected exit code $expected_code, but got $code: $(cat err)"
-    exit 1
-  fi
-}
+# Tests the output and exit codes of the built program.
+. "$(dirname "$0")/helpers.sh"
 
 expect_text() {
-  grep -qF -- "$2" "$1" || { echo "expected '$2' in $1, but got: $(cat "$1")"; exit 1; }
+  grep -qF -- "$2" "$1" || fail "expected '$2' in $1, but got: $(cat "$1")"
 }
 
-examples=$(dirname "$0")/../examples
-
-expect_exit 0 "$PROGRAM" "$examples/shop.card" "$examples/tag.job"
+expect_exit 0 "$shop" "$examples/tag.job"
 diff "$examples/tag.out" out
 
-expect_exit 0 "$PROGRAM" "$examples/shop.card" "$examples/coasters.job"
+expect_exit 0 "$shop" "$examples/coasters.job"
 diff "$examples/coasters.out" out
 
-expect_exit 0 "$PROGRAM" "$examples/shop.card" "$examples/whole.job"
+expect_exit 0 "$shop" "$examples/whole.job"
 diff "$examples/whole.out" out
 
-expect_exit 1 "$PROGRAM" "$examples/shop.card" "$examples/slips.job"
+expect_exit 1 "$shop" "$examples/slips.job"
 expect_text out 'line 4: unknown option "pases"'
 
-expect_exit 2 "$PROGRAM" "$examples/shop.card" missing
+expect_exit 2 "$shop" missing
 expect_text err 'no such file or folder'
 
 if [ -w /dev/full ]; then
-  expect_exit 3 sh -c '"$@" > /dev/full' sh "$PROGRAM" "$examples/shop.card" "$examples/tag.job"
+  ln -sf /dev/full out
+  expect_exit 3 "$shop" "$examples/tag.job"
+  rm out
 fi
 
-expect_exit 0 "$PROGRAM" --help
+expect_exit 0 --help
 expect_text out usage

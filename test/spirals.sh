@@ -1,10 +1,9 @@
 #!/bin/sh
 # Runs spiral bands through the built program. Their turns lie close together all along their
 # length, so bounding boxes only help if they're small. Each job takes a second or two.
-set -e
-set -u
+. "$(dirname "$0")/helpers.sh"
 
-shop=$(dirname "$0")/../examples/shop.card
+time_limit=15
 
 # band NAME OPERATION TURNS CORNERS_PER_TURN SIZE prints a band from a radius of 2 mm to 2 + SIZE.
 # It may go on with where its two edges lie, as shares of a turn's width, and how wavy it is.
@@ -23,27 +22,21 @@ band() {
   }'
 }
 
-# expect_steps CARD COUNT checks that the job is approved in time, with this many steps.
-expect_steps() {
-  timeout 15 "$PROGRAM" "$1" job > out ||
-    { echo "exit code $?, where 124 means that it took over 15 s"; cut -c 1-60 job; exit 1; }
-
-  [ "$(grep -c '^ *[0-9]' out)" = "$2" ]
-}
-
 {
   printf 'material plywood-3mm\npart coaster\ncircle edge 0,0 45 op=cut\n'
   band picture engrave 60 720 40
   printf 'end\nplace coaster 50,50 copies=24,across=6,step=95x95\n'
 } > job
-expect_steps "$shop" 48
+expect_exit 0 "$shop" job
+expect_steps 48
 
 { echo "material plywood-3mm"; band picture engrave 100 720 190; } > job
-expect_steps "$shop" 1
+expect_exit 0 "$shop" job
+expect_steps 1
 
 # However a line winds, it's soon compared with itself, and with a mark or a cut that winds beside
 # it. Each of these bands has about 300,000 corners.
-sed '/^machine/s/$/,gap=0.05/' "$shop" > card
+shop_with gap=0.05 > card
 seed=1
 draw() { seed=$((seed * 16807 % 2147483647)); drawn=$(($1 + seed % ($2 - $1 + 1))); }
 
@@ -56,5 +49,6 @@ for operation in cut score engrave cut score engrave; do
     band first cut $turns $((150000 / turns)) $size 0 0.25 $waves
     band second $operation $turns $((150000 / turns)) $size 0.5 0.75 $waves
   } > job
-  expect_steps card 2
+  expect_exit 0 card job
+  expect_steps 2
 done

@@ -1,24 +1,11 @@
 #!/bin/sh
 # Runs the largest batches of whole copies through the built program. Each takes a second or two.
-set -e
-set -u
-
-shop=$(dirname "$0")/../examples/shop.card
-
-run() { timeout 60 "$PROGRAM" "$shop" job > out; }
-
-tile='material plywood-3mm
-part tile
-  rect edge 0,0 18,18 op=cut
-  circle left 4,4 1 op=cut
-  circle right 14,14 1 op=cut
-  rect logo 6,6 12,12 op=engrave
-end'
+. "$(dirname "$0")/helpers.sh"
 
 # Checks that 2,500 tiles are each cut free last, and that the first $1 are whole, and in turn
 # within lines of $2 copies.
 expect_whole() {
-  run
+  expect_exit 0 "$shop" job
   awk -v whole="$1" -v per_line="$2" '
     function fail(why) { print why ": " $0; failed = 1; exit 1 }
     $1 ~ /^[0-9]+$/ {
@@ -35,30 +22,23 @@ expect_whole() {
   ' out
 }
 
-echo "$tile
+echo "$(tile_part)
 place tile 980,980 copies=2500,across=50,step=-20x-20,whole=yes" > job
 expect_whole 2500 2500
 
-echo "$tile
+echo "$(tile_part)
 place tile 0,0 copies=1250,across=25,step=40x20,whole=yes
 place tile 20,0 copies=1250,across=25,step=40x20" > job
 expect_whole 1250 1250
 
-echo "$tile" > job
-awk 'BEGIN {
-  for (n = 0; n < 2500; n++) printf "place tile %d,%d whole=yes\n", n % 50 * 20, int(n / 50) * 20
-}' >> job
+{ tile_part; tile_grid | awk '{ print "place tile " $1 "," $2 " whole=yes" }'; } > job
 expect_whole 2500 1
 
 # Each tile has a name of its own, which runs right before it.
-echo "$tile
+echo "$(tile_part)
 place tile 0,0 copies=2500,across=50,step=20x20,whole=yes" > job
-awk 'BEGIN {
-  for (n = 0; n < 2500; n++) {
-    printf "circle name[%d] %d,%d 1 op=score\n", n + 1, n % 50 * 20 + 14, int(n / 50) * 20 + 4
-  }
-}' >> job
-run
+tile_grid | awk '{ print "circle name[" NR "] " $1 + 14 "," $2 + 4 " 1 op=score" }' >> job
+expect_exit 0 "$shop" job
 awk '
   $1 ~ /^[0-9]+$/ {
     expected = (steps % 5 ? "tile[" : "name[") int(steps / 5) + 1 "]"
@@ -69,14 +49,14 @@ awk '
 ' out
 
 # The pin marks the first tile, and its hoop goes around the last, so it has no place among them.
-echo "$tile
+echo "$(tile_part)
 place tile 0,0 copies=2499,step=20x0,whole=yes
 part pin
   circle dot 9,2 1 op=score
   rect hoop 49959,-1 49979,19 op=cut
 end
 place pin 0,0 whole=yes" > job
-run || [ $? = 1 ]
+expect_exit 1 "$shop" job
 diff - out <<END
 Refused. Nothing in this job may run.
   line 8: whole=yes leaves no safe order, since the score pin[1].dot, drawn on line 10, has to run before the cut tile[1].edge
