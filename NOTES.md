@@ -63,5 +63,5 @@ None.
 - Other work that lies on a whole copy's pieces runs before that copy begins. If one whole copy lies
   inside another's cut, work on the inner one's pieces is on both, so it's the extra work of neither.
 - Whether `whole=yes` leaves a safe order is judged only once a job has no other refusal. If it leaves
-  none, some copies and outlines wait for each other in a circle, and each place line with a whole
-  copy in such a circle is refused once. It may be enough to change one of them.
+  none, some copies and outlines all wait for one another, and each place line with a whole
+  copy in such a tangle is refused once. It may be enough to change one of them.

@@ -1,9 +1,11 @@
-// The order in which a job's outlines run. routes.stet proposes it, and this module checks it.
+// The order in which a job's outlines run. This module finds what has to run before what, has
+// routes.stet propose an order, and checks it.
 import ./approval { Outline, Refused }
 import ./geometry { Point }
 import ./requests { WholeCopy }
-import ./routes { Stop }
+import ./routes
 import ./shapes { parts_meet }
+import ./stops
 import ./tangles
 
 // Where the head is when a job begins.
@@ -117,10 +119,10 @@ pub fn Plan.new(take outlines: List<Outline>) -> Plan {
 
   pieces = List.filled_by(outlines.size, i => pieces_under(i, outlines))
   owners = List.filled_by(outlines.size, i => owner_of(i, pieces[i], outlines))
-  stops = stops_of(outlines, pieces)
-  refusals = tangles.refusals(outlines, stops)
+  to_visit = stops.of(outlines, pieces, owners)
+  refusals = tangles.refusals(outlines, to_visit)
   if not refusals.is_empty() { fail Refused { refusals } }
-  order = routes.find(home, with_extra_work(stops, owners))
+  order = routes.find(home, to_visit)
   if not has_each_once(order, outlines.size) or not is_safe(order, outlines) {
     panic("the route isn't safe to run")
   }
@@ -182,45 +184,6 @@ fn owner_of(i: Size, pieces: [Size], outlines: [Outline]) -> WholeCopy? {
   is_shared =
     pieces.any(j => outlines[j].whole_copy is not none and outlines[j].whole_copy != whole)
   if is_shared { none } else { whole }
-}
-
-// Each whole copy is a group, whose first stop comes before that of its line's next copy.
-fn stops_of(outlines: [Outline], take pieces: List<List<Size>>) -> List<Stop> {
-  var stops = List<Stop>()
-  for i, followers in take pieces {
-    stops.push(Stop { point: outlines[i].shape.start, followers })
-  }
-
-  var firsts = Map<WholeCopy, Size>()
-  for i, outline in outlines {
-    if outline.whole_copy is some(whole) { stops[i].group = firsts.get_or_insert(whole, i) }
-  }
-
-  for whole, first in firsts {
-    next = firsts.get(WholeCopy { ..whole, number: whole.number + 1 }) else continue
-    stops[first].followers.push(next)
-  }
-
-  stops
-}
-
-// Makes each copy's extra work lead its group. That never loses a safe order, since cuts nest: what
-// has to precede the extra work lies on the copy too, and what has to follow it, apart from the
-// copy and more of its extra work, lies on no whole copy.
-fn with_extra_work(take stops: List<Stop>, owners: [WholeCopy?]) -> List<Stop> {
-  var groups = Map<WholeCopy, Size>()
-  for i, stop in stops {
-    if (owners[i], stop.group) is (some(whole), some(group)) { groups[whole] = group }
-  }
-
-  for i, edit stop in stops {
-    if stop.group is none and owners[i] is some(whole) {
-      stop.group = groups.get(whole) else panic("every whole copy has a group")
-      stop.is_leading = true
-    }
-  }
-
-  stops
 }
 
 fn has_each_once(order: [Size], count: Size) -> Bool {

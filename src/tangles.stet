@@ -1,5 +1,5 @@
 // Finds the place lines whose copies can't run whole and in turn without a piece coming loose
-// early.
+// early. A tangle is a set of steps and whole copies that all wait for one another.
 import graph { Graph }
 import ./approval { Outline }
 import ./problems { Refusal }
@@ -9,14 +9,14 @@ import ./routes { Stop }
 // `stops` has a stop for each outline. If there are no refusals, there's a route through them.
 pub fn refusals(outlines: [Outline], stops: [Stop]) -> List<Refusal> {
   if outlines.all(outline => outline.whole_copy is none) { return [] }
-  circles = circles_of(stops)
+  tangles = tangle_numbers(stops)
   var found = List<Refusal>(), refused_lines = Set<Int>()
   for i, work in outlines {
     for j in stops[i].followers {
-      if circles[i] != circles[j] { continue }
+      if tangles[i] != tangles[j] { continue }
       whole = outlines[j].whole_copy else continue
 
-      // Any circle through a line's copies comes into them from a later copy or from another line.
+      // In any tangle with a line's copies, one of them waits for a later copy or for another line.
       if is_in_turn(work, whole) or refused_lines.has(whole.place_line) { continue }
       refused_lines.add(whole.place_line)
       found.push(Refusal { line: whole.place_line, message: reason(work, outlines[j]) })
@@ -26,21 +26,27 @@ pub fn refusals(outlines: [Outline], stops: [Stop]) -> List<Refusal> {
   found.sorted_by(refusal => refusal.line else 0)
 }
 
-// A number for each stop, which it shares with its group, and with any stops that have to come both
-// before and after that group.
-fn circles_of(stops: [Stop]) -> List<u32> {
+// A number for each stop, which it shares with the rest of its whole copy, and with any stops that
+// have to come both before and after that copy.
+fn tangle_numbers(stops: [Stop]) -> List<u32> {
   var members = List.filled(stops.size, List<Int>())
   for index, stop in stops {
-    if stop.group is some(group) { members[group].push(index) }
+    if own_group(stop) is some(group) { members[group].push(index) }
   }
 
   links = Graph.filled_by(stops.size, (edges, index) => {
     for follower in stops[index].followers { edges.add(follower) }
-    if stops[index].group is some(group) { edges.add(group) }
+    if own_group(stops[index]) is some(group) { edges.add(group) }
     edges.add_all(members[index])
   })
 
   links.strongly_connected_components().labels
+}
+
+// The group of the whole copy that the stop is in. Extra work is in none, since running it right
+// before its copy is never what leaves no safe order.
+fn own_group(stop: Stop) -> Size? {
+  if stop.is_leading { none } else { stop.group }
 }
 
 // Whether the work is in this copy, or in an earlier one of the same place line.
