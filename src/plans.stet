@@ -20,15 +20,20 @@ pub type Plan {
 }
   claim runs_each_once(@order, @outlines.size)
   claim spares_loose_pieces(@order, @outlines)
-  claim takes_copies_in_turn(@order.map(index => @outlines[index].whole_copy))
-  claim half_makes_at_most_one(@order.map(index => @outlines[index].whole_copy))
 
-  // Those two also hold counting each copy's extra work, which comes before the copy's own.
+  // Whole copies take turns, counting each one's extra work, which comes before its own steps.
   claim @owners.size == @outlines.size
     and every i, owner in @owners { is_owner(owner, @outlines[i], @outlines) }
   claim takes_copies_in_turn(@order.map(index => @owners[index]))
   claim half_makes_at_most_one(@order.map(index => @owners[index]))
   claim does_extra_work_first(@order, @outlines, @owners)
+
+// It follows that they also take turns without counting extra work, so that needs no check.
+pub proof fn own_steps_take_turns(plan: Plan) {
+  spec steps = plan.order.map(index => plan.outlines[index].whole_copy)
+  claim takes_copies_in_turn(steps)
+  claim half_makes_at_most_one(steps)
+}
 
 spec fn runs_each_once(order: [Size], count: Int) -> Bool {
   order.size == count
@@ -127,13 +132,9 @@ pub fn Plan.new(take outlines: List<Outline>) -> Plan {
     panic("the route isn't safe to run")
   }
 
-  if not keeps_whole(order.map(index => outlines[index].whole_copy)) {
-    panic("the route doesn't take the whole copies in turn")
-  }
-
   if not keeps_whole(order.map(index => owners[index]))
       or not has_extra_work_first(order, outlines, owners) {
-    panic("the route doesn't have each copy's extra work right before it")
+    panic("the route doesn't take the whole copies in turn, each right after its extra work")
   }
 
   Plan { outlines, order, owners }
