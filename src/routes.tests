@@ -24,6 +24,13 @@ fn keeps_groups(stops: [Stop], order: [Size]) -> Bool {
   visited.all(group => group is none or visited.count(each => each == group) == 1)
 }
 
+fn expect_valid(stops: [Stop], order: [Size]) {
+  expect order.sorted() == List.filled_by(stops.size, i => Size(i)) and keeps_groups(stops, order)
+  for at, index in order {
+    expect stops[index].followers.all(follower => order[at + 1..].has(follower))
+  }
+}
+
 // Tries every allowed way to finish the route.
 fn least_travel(stops: [Stop], done: [Size]) -> F64 {
   if not keeps_groups(stops, done) { return F64.infinity() }
@@ -37,6 +44,20 @@ fn least_travel(stops: [Stop], done: [Size]) -> F64 {
   }
 
   best
+}
+
+// No route is worse than nearest first, and together they're within 1% of the shortest.
+fn expect_near_shortest(draw_stops: fn(u64) -> List<Stop>) {
+  var found = 0.0, shortest = 0.0
+  for seed in 0..100 {
+    stops = draw_stops(u64(seed))
+    length = travel(stops, find(origin, stops))
+    expect length <= travel(stops, nearest_first(origin, stops))
+    found += length
+    shortest += least_travel(stops, [])
+  }
+
+  expect shortest <= found <= shortest * 1.01
 }
 
 // About half of the stops have a follower, which is later in the list, so there's no cycle.
@@ -62,24 +83,11 @@ test "the route doesn't come back for a stop that it passed over" {
 // In the narrow field, many stops are on the same point.
 test "a route has each stop once, before its followers" (count: u8, seed: u64, is_narrow: Bool) {
   stops = scattered(count % 60, seed, if is_narrow { 3 } else { 500_000 })
-  order = find(origin, stops)
-  expect order.sorted() == List.filled_by(stops.size, i => Size(i))
-  for at, index in order {
-    expect stops[index].followers.all(follower => order[at + 1..].has(follower))
-  }
+  expect_valid(stops, find(origin, stops))
 }
 
 test "small routes are within 1% of the shortest on average, and never worse than nearest first" {
-  var found = 0.0, shortest = 0.0
-  for seed in 0..100 {
-    stops = scattered(7, u64(seed), 500_000)
-    length = travel(stops, find(origin, stops))
-    expect length <= travel(stops, nearest_first(origin, stops))
-    found += length
-    shortest += least_travel(stops, [])
-  }
-
-  expect found <= shortest * 1.01
+  expect_near_shortest(seed => scattered(7, seed, 500_000))
 }
 
 test "a large route is a tenth shorter than nearest first" {
@@ -119,22 +127,11 @@ test "a route keeps each group together, and each stop before its followers" (
   is_narrow: Bool,
 ) {
   stops = grouped(scattered(count % 60, seed, if is_narrow { 3 } else { 500_000 }), seed)
-  order = find(origin, stops)
-  expect order.sorted() == List.filled_by(stops.size, i => Size(i)) and keeps_groups(stops, order)
-  for at, index in order {
-    expect stops[index].followers.all(follower => order[at + 1..].has(follower))
-  }
+  expect_valid(stops, find(origin, stops))
 }
 
 test "small routes with groups are within 1% of the shortest on average" {
-  var found = 0.0, shortest = 0.0
-  for seed in 0..100 {
-    stops = grouped(scattered(7, u64(seed), 500_000), u64(seed))
-    found += travel(stops, find(origin, stops))
-    shortest += least_travel(stops, [])
-  }
-
-  expect shortest <= found <= shortest * 1.01
+  expect_near_shortest(seed => grouped(scattered(7, seed, 500_000), seed))
 }
 
 // Makes the first few stops of each group lead it, and has its last stop follow them.
@@ -169,22 +166,11 @@ test "a route keeps each group's leading stops together, at its start" (
 ) {
   plain = scattered(count % 60, seed, if is_narrow { 3 } else { 500_000 })
   stops = with_leaders(grouped(plain, seed), seed)
-  order = find(origin, stops)
-  expect order.sorted() == List.filled_by(stops.size, i => Size(i)) and keeps_groups(stops, order)
-  for at, index in order {
-    expect stops[index].followers.all(follower => order[at + 1..].has(follower))
-  }
+  expect_valid(stops, find(origin, stops))
 }
 
 test "small routes with leading stops are within 1% of the shortest on average" {
-  var found = 0.0, shortest = 0.0
-  for seed in 0..100 {
-    stops = with_leaders(grouped(scattered(7, u64(seed), 500_000), u64(seed)), u64(seed))
-    found += travel(stops, find(origin, stops))
-    shortest += least_travel(stops, [])
-  }
-
-  expect shortest <= found <= shortest * 1.01
+  expect_near_shortest(seed => with_leaders(grouped(scattered(7, seed, 500_000), seed), seed))
 }
 
 test "the route within a group is shortened, though other groups' stops are nearer" {
@@ -221,13 +207,26 @@ test "thorough passes keep every rule, and leave nothing for a plain pass to cha
   plain = scattered(count % 60, seed, if is_narrow { 3 } else { 500_000 })
   stops = if has_groups { with_leaders(grouped(plain, seed), seed) } else { plain }
   order = thorough_route(stops)
-  expect order.sorted() == List.filled_by(stops.size, i => Size(i)) and keeps_groups(stops, order)
-  for at, index in order {
-    expect stops[index].followers.all(follower => order[at + 1..].has(follower))
-  }
+  expect_valid(stops, order)
 
   var tour = Tour(origin, stops, order)
   expect not tour.make_pass(:forward, tour.neighbors())
+}
+
+// Members rerun their jobs, so tidying the search mustn't change an order, even to one as short.
+test "each kind of pass finds the route that it always has" {
+  (has_groups, plain_passes, checksum) = each(
+    (false, 100, 17_794_620),
+    (false, 1, 17_785_353),
+    (true, 100, 18_778_456),
+    (true, 1, 18_780_837),
+  )
+
+  plain = scattered(400, 1, 500_000)
+  stops = if has_groups { with_leaders(grouped(plain, 1), 1) } else { plain }
+  var tour = Tour(origin, stops, nearest_first(origin, stops))
+  tour.shorten(plain_passes)
+  expect List.filled_by(tour.order.size, at => at * tour.order[at]).sum() == checksum
 }
 
 test "a column of tags has its holes on the way up, and its edges on the way down" {
