@@ -26,69 +26,89 @@ pub fn find(origin: Point, stops: [Stop]) -> List<Size> {
   copy tour.order[1..]
 }
 
-// Always goes to the nearest stop that's waiting for no other. A tie goes to the first in the list.
-// A group is begun only when it's waiting for no stop outside it, and is then finished.
+// Always goes to the nearest stop that may come next.
 fn nearest_first(origin: Point, stops: [Stop]) -> List<Size> {
-  var waiting_for = List.filled(stops.size, 0), group_waits = List.filled(stops.size, 0)
-  for stop in stops {
-    for follower in stop.followers {
-      waiting_for[follower] += 1
-      if stops[follower].group is some(group) and group != stop.group { group_waits[group] += 1 }
-    }
-  }
-
-  var ready = List<Size>(), order = List<Size>(), here = origin, begun: Size? = none
-  for index, count in waiting_for {
-    if count == 0 { ready.push(index) }
-  }
-
-  // How many of each group's stops are still to come, and how many of those are leading.
-  var left = List.filled(stops.size, 0), leading_left = List.filled(stops.size, 0)
-  for stop in stops {
-    group = stop.group else continue
-    left[group] += 1
-    if stop.is_leading { leading_left[group] += 1 }
-  }
-
-  while nearest_allowed(here, ready, stops, stop => {
-    if stop.group is some(group) and leading_left[group] > 0 and not stop.is_leading {
-      return false
-    }
-
-    if begun is some(group) and left[group] > 0 { return stop.group == group }
-    not (stop.group is some(group) and group_waits[group] > 0)
-  }) is some(at) {
-    next = ready.swap_remove(at)
+  var walk = Walk(stops), order = List<Size>(), here = origin
+  while walk.nearest_allowed(here) is some(at) {
+    next = walk.visit(at)
     order.push(next)
     here = stops[next].point
-    begun = stops[next].group
-    if begun is some(group) {
-      left[group] -= 1
-      if stops[next].is_leading { leading_left[group] -= 1 }
-    }
-
-    for follower in stops[next].followers {
-      waiting_for[follower] -= 1
-      if waiting_for[follower] == 0 { ready.push(follower) }
-      if stops[follower].group is some(group) and group != begun { group_waits[group] -= 1 }
-    }
   }
 
   order
 }
 
-// Returns a position in `ready`.
-fn nearest_allowed(
-  here: Point,
-  ready: [Size],
+// What's left of a route that's being made. `waits` counts, for each stop, those still to come that
+// it has to follow, and `ready` has the stops still to come that wait for none.
+type Walk {
   stops: [Stop],
-  is_allowed: fn(Stop) -> Bool,
-) -> Size? {
+  waits: List<Int>,
+  ready: List<Size> = [],
+  groups: List<GroupCounts>,
+  latest_group: Size? = none,
+}
+
+// How many of a group's stops are still to come, how many of those are leading, and how many times
+// they wait for a stop outside the group.
+data GroupCounts { left: Int = 0, leading_left: Int = 0, outside_waits: Int = 0 }
+
+fn Walk.new(stops: [Stop]) -> Walk {
+  var walk = Walk {
+    stops,
+    waits: List.filled(stops.size, 0),
+    groups: List.filled(stops.size, GroupCounts {}),
+  }
+
+  for stop in stops { walk.adjust_counts(stop, 1) }
+  for index in 0..stops.size {
+    if walk.waits[index] == 0 { walk.ready.push(index) }
+  }
+
+  walk
+}
+
+// Adds a stop to the counts of what's still to come, or with a change of -1 takes it away.
+fn Walk.adjust_counts(edit self, stop: Stop, change: Int) {
+  if stop.group is some(group) {
+    @groups[group].left += change
+    if stop.is_leading { @groups[group].leading_left += change }
+  }
+
+  for follower in stop.followers {
+    @waits[follower] += change
+    if @waits[follower] == 0 { @ready.push(follower) }
+    if @stops[follower].group is some(group) and group != stop.group {
+      @groups[group].outside_waits += change
+    }
+  }
+}
+
+// Goes to the stop at this position in `ready`, and returns its index.
+fn Walk.visit(edit self, at: Size) -> Size {
+  index = @ready.swap_remove(at)
+  @latest_group = @stops[index].group
+  @adjust_counts(@stops[index], -1)
+  index
+}
+
+// The rule for groups. One is begun only when it waits for no stop outside it, and is then
+// finished, with its leading stops first.
+fn Walk.allows(self, stop: Stop) -> Bool {
+  if @latest_group is some(begun) and @groups[begun].left > 0 and stop.group != begun {
+    return false
+  }
+
+  counts = @groups[stop.group else return true]
+  counts.outside_waits == 0 and (stop.is_leading or counts.leading_left == 0)
+}
+
+// Returns a position in `ready`. A tie goes to the stop that's first in the list.
+fn Walk.nearest_allowed(self, here: Point) -> Size? {
   var best: Size? = none, least = (Int.max_value(), Size(0))
-  for at, index in ready {
-    distance = squared_distance(here, stops[index].point)
+  for at, index in @ready {
+    distance = squared_distance(here, @stops[index].point)
     if distance > least.0 { continue }
-    if (distance, index) < least and is_allowed(stops[index]) {
+    if (distance, index) < least and @allows(@stops[index]) {
       best = at
       least = (distance, index)
     }
