@@ -119,7 +119,7 @@ fn Walk.nearest_allowed(self, here: Point) -> Size? {
 
 // A route that's being shortened. The origin is one more stop, which stays first in `order`.
 // `places` has each stop's position in `order`, and `spans` has each group's positions.
-// `rejoined` has the stops at either end of the legs that have lately been changed.
+// `rejoined` has the stops at either end of each changed leg, until that change is followed up.
 type Tour {
   stops: List<Stop>,
   order: List<Size>,
@@ -129,8 +129,30 @@ type Tour {
   rejoined: List<Size> = [],
 }
 
-type Direction = forward | backward
 data Span { start: Size = 0, end: Size = 0 }
+type Direction = forward | backward
+
+// Which stops have their legs tried again after a change.
+type FollowUp = no_stops | rejoined_stops | their_neighbors
+
+// Among groups, one change often just makes way for the next, so even a plain pass follows it up.
+// A change may also only make way for one earlier in the route, and so on down a whole column of
+// parts. A plain pass finds just one of those, so thorough ones go both ways, and look wider.
+table Pass           | direction: Direction | follow_up: FollowUp {
+  plain              | :forward             | :no_stops
+  plain_among_groups | :forward             | :rejoined_stops
+  thorough_backward  | :backward            | :their_neighbors
+  thorough_forward   | :forward             | :their_neighbors
+}
+
+// Passes are numbered from 0, and the plain ones come first.
+fn Pass.numbered(number: Int, plain_passes: Int, has_groups: Bool) -> Pass {
+  if number >= plain_passes {
+    return if (number - plain_passes) % 2 == 0 { :thorough_backward } else { :thorough_forward }
+  }
+
+  if has_groups { :plain_among_groups } else { :plain }
+}
 
 fn Tour.new(origin: Point, stops: [Stop], route: [Size]) -> Tour {
   var order: List<Size> = [stops.size]
@@ -150,19 +172,10 @@ fn Tour.new(origin: Point, stops: [Stop], route: [Size]) -> Tour {
 // Makes changes until none helps, or the passes run out. Each saves at least a micrometer.
 fn Tour.shorten(edit self, plain_passes: Int) {
   neighbors = @neighbors()
-  for _ in 0..plain_passes {
-    if not @make_pass(:forward, neighbors) { return }
-
-    // Among groups, one change often just makes way for the next.
-    while @has_groups and @rejoined.pop() is some(stop) { @change_beside(stop, neighbors) }
-  }
-
-  // A change may only make way for one earlier in the route, and so on down a whole column of
-  // parts. A plain pass finds just one of those, so these go both ways, and follow each change up.
-  for pass in 0..thorough_passes {
-    @rejoined.clear()
-    if not @make_pass(if pass % 2 == 0 { :backward } else { :forward }, neighbors) { return }
-    @follow_changes(neighbors)
+  for number in 0..plain_passes + thorough_passes {
+    pass = Pass.numbered(number, plain_passes, @has_groups)
+    if not @make_pass(pass.direction, neighbors) { return }
+    @follow_changes(pass.follow_up, neighbors)
   }
 }
 
@@ -177,16 +190,21 @@ fn Tour.make_pass(edit self, direction: Direction, neighbors: [List<Size>]) -> B
   has_changed
 }
 
-// Tries the legs near those that were changed, and then those near any that this changes.
-fn Tour.follow_changes(edit self, neighbors: [List<Size>]) {
+// Follows up the changes that were made, and then any that this makes.
+fn Tour.follow_changes(edit self, follow_up: FollowUp, neighbors: [List<Size>]) {
   var pending = List<Size>(), is_pending = List.filled(@stops.size, false)
   loop {
-    while @rejoined.pop() is some(stop) {
-      for near in neighbors[stop] {
-        if not replace(edit is_pending[near], true) { pending.push(near) }
+    match follow_up {
+      :no_stops => {}
+      :rejoined_stops => pending.extend(@rejoined)
+      :their_neighbors => for stop in reverse @rejoined {
+        for near in neighbors[stop] {
+          if not replace(edit is_pending[near], true) { pending.push(near) }
+        }
       }
     }
 
+    @rejoined.clear()
     stop = pending.pop() else return
     is_pending[stop] = false
     @change_beside(stop, neighbors)
