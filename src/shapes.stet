@@ -235,8 +235,8 @@ pub fn Shape.meets(self, other: Shape) -> Bool {
   if not @bounds.overlaps(other.bounds) { return false }
   match (@form, other.form) {
     (:circle(a), :circle(b)) => a.meets(b)
-    (:circle(circle), :polygon(_)) => other.stretch.meets_circle(circle)
-    (:polygon(_), :circle(circle)) => @stretch.meets_circle(circle)
+    (:circle(circle), :polygon(_)) => other.stretch.has_with_circle(circle, :meeting)
+    (:polygon(_), :circle(circle)) => @stretch.has_with_circle(circle, :meeting)
     (:polygon(_), :polygon(_)) => @stretch.has_with(other.stretch, :meeting)
   }
 }
@@ -260,8 +260,8 @@ pub fn Shape.is_near(self, other: Shape, gap: Length) -> Bool {
   if not @bounds.is_near(other.bounds, gap) { return false }
   match (@form, other.form) {
     (:circle(a), :circle(b)) => a.is_near(b, gap)
-    (:circle(circle), :polygon(_)) => other.stretch.is_near_circle(circle, gap)
-    (:polygon(_), :circle(circle)) => @stretch.is_near_circle(circle, gap)
+    (:circle(circle), :polygon(_)) => other.stretch.has_with_circle(circle, :nearness(gap))
+    (:polygon(_), :circle(circle)) => @stretch.has_with_circle(circle, :nearness(gap))
     (:polygon(_), :polygon(_)) => @stretch.has_with(other.stretch, :nearness(gap))
   }
 }

@@ -38,7 +38,7 @@ fn split(edges: [Segment], short_size: Size) -> Stretch {
   Stretch { body: :short(edges), bounds }
 }
 
-// What a search looks for between two edges. A stray meeting is one between edges that aren't
+// What a search looks for between two lines. A stray meeting is one between edges that aren't
 // joined end to start, as a polygon's neighbors are.
 pub type Contact = meeting | stray_meeting | nearness(Length)
 
@@ -47,6 +47,14 @@ pub inline fn Contact.is_between(self, a: Segment, b: Segment) -> Bool {
     :meeting => a.meets(b)
     :stray_meeting => a.meets(b) and a.to != b.from and b.to != a.from
     :nearness(gap) => a.is_near(b, gap)
+  }
+}
+
+// A circle is joined to no edge, so any meeting with one is stray.
+pub inline fn Contact.is_with_circle(self, circle: Circle, edge: Segment) -> Bool {
+  match self {
+    :meeting | :stray_meeting => circle.meets_segment(edge)
+    :nearness(gap) => circle.is_near_segment(edge, gap)
   }
 }
 
@@ -101,23 +109,14 @@ fn Stretch.has_with_edge(self, other: Segment, contact: Contact) -> Bool {
   }
 }
 
-pub fn Stretch.meets_circle(self, circle: Circle) -> Bool {
-  claim result == any edge in @edges() { circle.meets_segment(edge) }
+// Whether any of its edges has the contact with the circle.
+pub fn Stretch.has_with_circle(self, circle: Circle, contact: Contact) -> Bool {
+  claim result == any edge in @edges() { contact.is_with_circle(circle, edge) }
 
-  if not circle.bounds().overlaps(@bounds) { return false }
+  if not contact.is_possible(circle.bounds(), @bounds) { return false }
   match @body {
-    :short(edges) => edges.any(edge => circle.meets_segment(edge))
-    :halved(first, second) => first.meets_circle(circle) or second.meets_circle(circle)
-  }
-}
-
-pub fn Stretch.is_near_circle(self, circle: Circle, gap: Length) -> Bool {
-  claim result == any edge in @edges() { circle.is_near_segment(edge, gap) }
-
-  if not circle.bounds().is_near(@bounds, gap) { return false }
-  match @body {
-    :short(edges) => edges.any(edge => circle.is_near_segment(edge, gap))
+    :short(edges) => edges.any(edge => contact.is_with_circle(circle, edge))
     :halved(first, second) =>
-      first.is_near_circle(circle, gap) or second.is_near_circle(circle, gap)
+      first.has_with_circle(circle, contact) or second.has_with_circle(circle, contact)
   }
 }
