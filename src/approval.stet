@@ -5,7 +5,7 @@ import ./jobs { Job }
 import ./problems { Problem, Refusal }
 import ./requests { Request, WholeCopy }
 import ./settings { Operation, Settings, show_length }
-import ./shapes { Form, Shape, parts_are_near, parts_meet }
+import ./shapes { NormalForm, Shape, parts_are_near, parts_meet }
 
 pub data Outline {
   line: Int,
@@ -271,7 +271,7 @@ fn crossing(earlier: [Request], request: Request) -> Text? {
 fn repeats(requests: [Request]) -> List<Misfit> {
   claim result.is_empty() == repeats_no_mark(requests)
 
-  var found = List<Misfit>(), earliest = Map<(Operation, Form), Size>()
+  var found = List<Misfit>(), earliest = Map<(Operation, NormalForm), Size>()
   for i, request in requests {
     invariant found.is_empty() == repeats_no_mark(requests[..i])
     invariant every j in 0..i {

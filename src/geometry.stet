@@ -114,7 +114,8 @@ pub fn Segment.meets(self, other: Segment) -> Bool {
 }
 
 fn Segment.reaches_line_of(self, other: Segment) -> Bool {
-  cross(other.from, other.to, @from).sign() * cross(other.from, other.to, @to).sign() <= 0
+  (first, second) = (cross(other.from, other.to, @from), cross(other.from, other.to, @to))
+  min(first, second) <= 0 and max(first, second) >= 0
 }
 
 // Whether they come nearer than the gap. Segments that don't meet are nearest at an end of one.

@@ -5,25 +5,21 @@ import math { pi, tau }
 import ./geometry { Bounds, Circle, FinePoint, Length, Point, Segment, cross, dot }
 import ./motions { Motion }
 import ./problems { Problem }
-import ./stretches { Stretch }
+import ./stretches { Chain }
 
-pub type Form = circle(Circle) | polygon(List<Segment>)
+type Form = circle(Circle) | polygon(Chain)
+
+// The same for each way of writing one shape, so that repeats can be looked up in a Map.
+pub type NormalForm = circle(Circle) | sorted_sides(List<Segment>)
 
 // The laser begins and ends each pass at `start`, which is on the line.
-// `stretch` has a polygon's edges again, for searching. A circle's is empty.
-pub type Shape {
-  form: Form,
-  stretch: Stretch,
-  pub readonly start: Point,
-  pub readonly bounds: Bounds,
-}
+pub type Shape { form: Form, pub readonly start: Point, pub readonly bounds: Bounds }
   // The line is closed, and its bounds hold all of it.
   claim match @form {
     :circle(circle) => @bounds == circle.bounds() and circle.passes_through(@start)
-    :polygon(edges) => is_closed(edges)
-      and @start == edges[0].from
-      and @stretch.edges() == edges
-      and every edge in edges { @bounds.holds(edge.from) and @bounds.holds(edge.to) }
+    :polygon(chain) => is_closed(chain.edges)
+      and @start == chain.edges[0].from
+      and every edge in chain.edges { @bounds.holds(edge.from) and @bounds.holds(edge.to) }
   }
 
 spec fn is_closed(edges: [Segment]) -> Bool {
@@ -35,14 +31,14 @@ spec fn is_closed(edges: [Segment]) -> Bool {
 pub spec fn Shape.passes_through(self, point: Point) -> Bool {
   match @form {
     :circle(circle) => circle.passes_through(point)
-    :polygon(edges) => any edge in edges { edge.passes_through(point) }
+    :polygon(chain) => any edge in chain.edges { edge.passes_through(point) }
   }
 }
 
 pub spec fn Shape.has(self, point: FinePoint) -> Bool {
   match @form {
     :circle(circle) => circle.has(point)
-    :polygon(edges) => any edge in edges { edge.has(point) }
+    :polygon(chain) => any edge in chain.edges { edge.has(point) }
   }
 }
 
@@ -57,7 +53,9 @@ pub spec fn Shape.is_circle(self, circle: Circle) -> Bool { @form == :circle(cir
 
 // Whether the line goes from each corner to the next, and from the last back to the first.
 pub spec fn Shape.joins(self, corners: [Point]) -> Bool {
-  @form is :polygon(edges) and edges == sides(corners, corners.size) and corners.first() == @start
+  @form is :polygon(chain)
+    and chain.edges == sides(corners, corners.size)
+    and corners.first() == @start
 }
 
 spec fn sides(corners: [Point], count: Int) -> List<Segment> {
@@ -78,22 +76,21 @@ pub spec fn Shape.is_copy_of(self, drawn: Shape, motion: Motion) -> Bool {
     :circle(circle) => @form is :circle(placed)
       and placed.radius == circle.radius
       and motion.takes(circle.center, placed.center)
-    :polygon(edges) => any corners: List<Point> {
+    :polygon(chain) => any corners: List<Point> {
       @joins(corners)
-        and corners.size == edges.size
-        and every i, corner in corners { motion.takes(edges[i].from, corner) }
+        and corners.size == chain.edges.size
+        and every i, corner in corners { motion.takes(chain.edges[i].from, corner) }
     }
   }
 }
 
 // Whether they're the same circle, or go round the same corners, from any of them and either way.
 pub spec fn Shape.is_same_as(self, other: Shape) -> Bool {
-  match (@form, other.form) {
-    (:polygon(edges), :polygon(others)) => any first in 0..edges.size {
-      others == edges[first..] + edges[..first]
-        or others == (edges[first..] + edges[..first]).map(edge => edge.reversed()).reversed()
-    }
-    else => @form == other.form
+  (:polygon(chain), :polygon(other_chain)) = (@form, other.form) else return @form == other.form
+  (edges, others) = (chain.edges, other_chain.edges)
+  any first in 0..edges.size {
+    others == edges[first..] + edges[..first]
+      or others == (edges[first..] + edges[..first]).map(edge => edge.reversed()).reversed()
   }
 }
 
@@ -103,7 +100,6 @@ pub fn Shape.circle(circle: Circle) -> Shape {
   Circle { center, radius } = circle
   Shape {
     form: :circle(circle),
-    stretch: Stretch([]),
     start: Point { x: center.x + radius, y: center.y },
     bounds: circle.bounds(),
   }
@@ -150,8 +146,8 @@ pub fn Shape.polygon(corners: [Point]) -> Shape {
   }
 
   // Such a line would also free scraps that don't count as inside it.
-  stretch = Stretch(edges)
-  if touches_itself(edges, stretch) {
+  chain = Chain(edges)
+  if touches_itself(chain) {
     fail Problem { message: "the polygon crosses or touches itself" }
   }
 
@@ -163,7 +159,7 @@ pub fn Shape.polygon(corners: [Point]) -> Shape {
     bounds = bounds.including(corner)
   }
 
-  Shape { form: :polygon(edges), stretch, start, bounds }
+  Shape { form: :polygon(chain), start, bounds }
 }
 
 // A copy is made from its center or its corners, just as if they had been written out.
@@ -172,30 +168,30 @@ pub fn Shape.moved(self, motion: Motion) -> Shape {
 
   match @form {
     :circle(circle) => Shape.circle(Circle { ..circle, center: motion.apply(circle.center) })
-    :polygon(edges) => Shape.polygon(edges.map(edge => motion.apply(edge.from)))
+    :polygon(chain) => Shape.polygon(chain.edges.map(edge => motion.apply(edge.from)))
   }
 }
 
-fn touches_itself(edges: [Segment], stretch: Stretch) -> Bool {
-  for i, edge in edges {
-    next = edges[(i + 1) % edges.size]
+fn touches_itself(chain: Chain) -> Bool {
+  for i, edge in chain.edges {
+    next = chain.edges[(i + 1) % chain.edges.size]
     turns_back = cross(edge.to, edge.from, next.to) == 0 and dot(edge.to, edge.from, next.to) > 0
     if turns_back { return true }
   }
 
   // Neighbors meet where one ends and the next begins. Other edges can only do that if the line
   // comes back to a corner, and then the two that leave it are found.
-  stretch.has_with_itself(:stray_meeting)
+  chain.whole().has_with_itself(:stray_meeting)
 }
 
 // Whether any part of one line meets any part of the other, with no shortcut by their bounds.
 pub spec fn parts_meet(a: Shape, b: Shape) -> Bool {
   match (a.form, b.form) {
     (:circle(first), :circle(second)) => first.meets(second)
-    (:circle(circle), :polygon(edges)) => any edge in edges { circle.meets_segment(edge) }
-    (:polygon(edges), :circle(circle)) => any edge in edges { circle.meets_segment(edge) }
-    (:polygon(edges), :polygon(others)) => any edge in edges {
-      any other in others { other.meets(edge) }
+    (:circle(circle), :polygon(chain)) => any edge in chain.edges { circle.meets_segment(edge) }
+    (:polygon(chain), :circle(circle)) => any edge in chain.edges { circle.meets_segment(edge) }
+    (:polygon(chain), :polygon(other_chain)) => any edge in chain.edges {
+      any other in other_chain.edges { other.meets(edge) }
     }
   }
 }
@@ -207,11 +203,11 @@ pub proof fn shapes_meet_at(a: Shape, b: Shape, point: Point) {
   about a.passes_through(point), b.passes_through(point)
   claim parts_meet(a, b)
 
-  if a.form is :polygon(edges)
-      and edges.first_where(each => each.passes_through(point)) is some(edge) {
+  if a.form is :polygon(chain)
+      and chain.edges.first_where(each => each.passes_through(point)) is some(edge) {
     if b.form is :circle(circle) { geometry.circle_meets_segment_at(circle, edge, point) }
-    if b.form is :polygon(others)
-        and others.first_where(each => each.passes_through(point)) is some(other) {
+    if b.form is :polygon(other_chain)
+        and other_chain.edges.first_where(each => each.passes_through(point)) is some(other) {
       geometry.segments_meet_at(other, edge, point)
     }
   }
@@ -220,8 +216,8 @@ pub proof fn shapes_meet_at(a: Shape, b: Shape, point: Point) {
     if b.form is :circle(other) { geometry.circles_meet_at(circle, other, point) }
 
     // This mirrors the first case.
-    if b.form is :polygon(edges)
-        and edges.first_where(each => each.passes_through(point)) is some(edge) {
+    if b.form is :polygon(chain)
+        and chain.edges.first_where(each => each.passes_through(point)) is some(edge) {
       geometry.circle_meets_segment_at(circle, edge, point)
     }
   }
@@ -235,9 +231,9 @@ pub fn Shape.meets(self, other: Shape) -> Bool {
   if not @bounds.overlaps(other.bounds) { return false }
   match (@form, other.form) {
     (:circle(a), :circle(b)) => a.meets(b)
-    (:circle(circle), :polygon(_)) => other.stretch.has_with_circle(circle, :meeting)
-    (:polygon(_), :circle(circle)) => @stretch.has_with_circle(circle, :meeting)
-    (:polygon(_), :polygon(_)) => @stretch.has_with(other.stretch, :meeting)
+    (:circle(circle), :polygon(chain)) | (:polygon(chain), :circle(circle)) =>
+      chain.whole().has_with_circle(circle, :meeting)
+    (:polygon(a), :polygon(b)) => a.whole().has_with(b.whole(), :meeting)
   }
 }
 
@@ -245,10 +241,14 @@ pub fn Shape.meets(self, other: Shape) -> Bool {
 pub spec fn parts_are_near(a: Shape, b: Shape, gap: Length) -> Bool {
   match (a.form, b.form) {
     (:circle(first), :circle(second)) => first.is_near(second, gap)
-    (:circle(circle), :polygon(edges)) => any edge in edges { circle.is_near_segment(edge, gap) }
-    (:polygon(edges), :circle(circle)) => any edge in edges { circle.is_near_segment(edge, gap) }
-    (:polygon(edges), :polygon(others)) => any edge in edges {
-      any other in others { other.is_near(edge, gap) }
+    (:circle(circle), :polygon(chain)) => any edge in chain.edges {
+      circle.is_near_segment(edge, gap)
+    }
+    (:polygon(chain), :circle(circle)) => any edge in chain.edges {
+      circle.is_near_segment(edge, gap)
+    }
+    (:polygon(chain), :polygon(other_chain)) => any edge in chain.edges {
+      any other in other_chain.edges { other.is_near(edge, gap) }
     }
   }
 }
@@ -260,32 +260,31 @@ pub fn Shape.is_near(self, other: Shape, gap: Length) -> Bool {
   if not @bounds.is_near(other.bounds, gap) { return false }
   match (@form, other.form) {
     (:circle(a), :circle(b)) => a.is_near(b, gap)
-    (:circle(circle), :polygon(_)) => other.stretch.has_with_circle(circle, :nearness(gap))
-    (:polygon(_), :circle(circle)) => @stretch.has_with_circle(circle, :nearness(gap))
-    (:polygon(_), :polygon(_)) => @stretch.has_with(other.stretch, :nearness(gap))
+    (:circle(circle), :polygon(chain)) | (:polygon(chain), :circle(circle)) =>
+      chain.whole().has_with_circle(circle, :nearness(gap))
+    (:polygon(a), :polygon(b)) => a.whole().has_with(b.whole(), :nearness(gap))
   }
 }
 
-// The same for each way of writing one shape, so that repeats can be looked up in a Map.
-pub fn Shape.normal_form(self) -> Form {
+pub fn Shape.normal_form(self) -> NormalForm {
   match @form {
-    :circle(_) => @form
-    :polygon(edges) => :polygon(edges.map(edge => edge.undirected()).sorted())
+    :circle(circle) => :circle(circle)
+    :polygon(chain) => :sorted_sides(chain.edges.map(edge => edge.undirected()).sorted())
   }
 }
 
 // Whether the point is inside. For a point on the line itself, the answer may be either.
 pub fn Shape.surrounds(self, point: Point) -> Bool {
   claim if result { @bounds.holds(point) } by {
-    if @form is :polygon(edges) and not @bounds.holds(point) {
-      outer_point_is_outside(edges, @bounds, point)
+    if @form is :polygon(chain) and not @bounds.holds(point) {
+      outer_point_is_outside(chain.edges, @bounds, point)
     }
   }
 
   match @form {
     :circle(circle) =>
       geometry.squared_distance(circle.center, point) < circle.radius * circle.radius
-    :polygon(edges) => edges.count(edge => passes_right_of(edge, point)) % 2 == 1
+    :polygon(chain) => chain.edges.count(edge => passes_right_of(edge, point)) % 2 == 1
   }
 }
 
@@ -300,7 +299,7 @@ fn passes_right_of(edge: Segment, point: Point) -> Bool {
 pub fn Shape.perimeter(self) -> F64 {
   match @form {
     :circle(circle) => tau * F64(circle.radius)
-    :polygon(edges) => edges.sum(edge => geometry.distance(edge.from, edge.to))
+    :polygon(chain) => chain.edges.sum(edge => geometry.distance(edge.from, edge.to))
   }
 }
 
@@ -308,6 +307,6 @@ pub fn Shape.perimeter(self) -> F64 {
 pub fn Shape.area(self) -> F64 {
   match @form {
     :circle(circle) => pi * F64(circle.radius * circle.radius)
-    :polygon(edges) => edges.sum(edge => F64(cross(@start, edge.from, edge.to))).abs() / 2.0
+    :polygon(chain) => chain.edges.sum(edge => F64(cross(@start, edge.from, edge.to))).abs() / 2.0
   }
 }

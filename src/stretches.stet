@@ -1,41 +1,61 @@
 // A polygon's edges, halved again and again, so that a search can pass over a stretch of any length
 // by its bounds. A long stretch's bounds take in much else, such as a spiral's other turns.
-import ./geometry { Bounds, Circle, Length, Point, Segment }
+import ./geometry { Bounds, Circle, Length, Segment }
 
-pub type Stretch { body: Body, bounds: Bounds }
-  claim every edge in @edges() { @bounds.holds(edge.from) and @bounds.holds(edge.to) }
+// A polygon's edges in order, with the bounds to search them by.
+pub type Chain { pub readonly edges: List<Segment>, tree: BoundsTree }
+  claim @tree.covers(@edges)
 
-type Body = short(List<Segment>) | halved(Stretch, Stretch)
+// Some of a chain's edges in a row, which it borrows.
+pub type Stretch { pub readonly edges: [Segment], tree: read BoundsTree }
+  claim @tree.covers(@edges)
 
-pub spec fn Stretch.edges(self) -> List<Segment> {
-  match @body {
-    :short(edges) => edges
-    :halved(first, second) => first.edges() + second.edges()
-  }
+// The bounds of a stretch, and unless it's short, those of its halves.
+type BoundsTree { bounds: Bounds, body: Body }
+type Body = short | halved(BoundsTree, BoundsTree)
+
+spec fn BoundsTree.covers(self, edges: [Segment]) -> Bool {
+  (every edge in edges { @bounds.holds(edge.from) and @bounds.holds(edge.to) })
+    and if @body is :halved(first, second) {
+      first.covers(edges[..edges.size / 2]) and second.covers(edges[edges.size / 2..])
+    }
 }
 
-pub fn Stretch.new(edges: [Segment]) -> Stretch {
-  claim result.edges() == edges
+pub fn Chain.new(take edges: List<Segment>) -> Chain {
+  require not edges.is_empty()
+  claim result.edges == old edges
 
   // Shorter stretches are quicker to search, but a large polygon's would take much more memory.
-  split(edges, edges.size.isqrt().clamp(4, 16))
+  tree = BoundsTree(edges, edges.size.isqrt().clamp(4, 16))
+  Chain { edges, tree }
 }
 
-fn split(edges: [Segment], short_size: Size) -> Stretch {
-  require short_size > 0
-  claim result.edges() == edges
+fn BoundsTree.new(edges: [Segment], short_size: Size) -> BoundsTree {
+  require not edges.is_empty(), short_size > 0
+  claim result.covers(edges)
 
   if edges.size > short_size {
-    middle = edges.size / 2
-    (first, second) = (split(edges[..middle], short_size), split(edges[middle..], short_size))
+    first = BoundsTree(edges[..edges.size / 2], short_size)
+    second = BoundsTree(edges[edges.size / 2..], short_size)
     bounds = first.bounds.including(second.bounds.low).including(second.bounds.high)
-    return Stretch { body: :halved(first, second), bounds }
+    return BoundsTree { bounds, body: :halved(first, second) }
   }
 
-  start = edges.first()?.from else Point { x: 0, y: 0 }
-  var bounds = Bounds.around(start, start)
+  var bounds = edges[0].bounds()
   for edge in edges { bounds = bounds.including(edge.from).including(edge.to) }
-  Stretch { body: :short(edges), bounds }
+  BoundsTree { bounds, body: :short }
+}
+
+pub fn Chain.whole(self) -> Stretch { Stretch { edges: @edges, tree: @tree } }
+
+// A short stretch has none.
+inline fn Stretch.halves(self) -> (Stretch, Stretch)? {
+  :halved(first, second) = @tree.body else return none
+  middle = @edges.size / 2
+  (
+    Stretch { edges: @edges[..middle], tree: first },
+    Stretch { edges: @edges[middle..], tree: second },
+  )
 }
 
 // What a search looks for between two lines. A stray meeting is one between edges that aren't
@@ -64,59 +84,65 @@ fn Contact.is_possible(self, a: Bounds, b: Bounds) -> Bool {
 
 // Whether two of its edges have the contact. No edge is compared with itself.
 pub fn Stretch.has_with_itself(self, contact: Contact) -> Bool {
-  claim result == any j, edge in @edges() {
-    any i in 0..j { contact.is_between(@edges()[i], edge) }
+  claim result == any j, edge in @edges {
+    any i in 0..j { contact.is_between(@edges[i], edge) }
   }
 
-  match @body {
-    :short(edges) => any j in 0..edges.size {
-      edges[..j].any(earlier => contact.is_between(earlier, edges[j]))
-    }
-    :halved(first, second) => first.has_with_itself(contact)
-      or second.has_with_itself(contact)
-      or second.has_with(first, contact)
+  (first, second) = @halves() else return any j in 0..@edges.size {
+    @edges[..j].any(earlier => contact.is_between(earlier, @edges[j]))
   }
+
+  first.has_with_itself(contact)
+    or second.has_with_itself(contact)
+    or second.has_with(first, contact)
 }
 
-// Whether an edge of each has the contact.
-pub fn Stretch.has_with(self, other: Stretch, contact: Contact) -> Bool {
-  claim result == any edge in @edges() {
-    any each in other.edges() { contact.is_between(each, edge) }
+// Whether an edge of each has the contact. Most stretches are ruled out by their bounds, so that
+// test is inline, where it costs no call.
+pub inline fn Stretch.has_with(self, other: Stretch, contact: Contact) -> Bool {
+  claim result == any edge in @edges {
+    any each in other.edges { contact.is_between(each, edge) }
   }
 
-  if not contact.is_possible(@bounds, other.bounds) { return false }
+  contact.is_possible(@tree.bounds, other.tree.bounds) and @search_for(other, contact)
+}
+
+fn Stretch.search_for(self, other: Stretch, contact: Contact) -> Bool {
+  claim result == any edge in @edges {
+    any each in other.edges { contact.is_between(each, edge) }
+  }
 
   // The larger is taken apart, since its bounds rule out less.
-  if @extent() < other.extent() { return other.has_with(self, contact) }
-  match @body {
-    :short(edges) => edges.any(edge => other.has_with_edge(edge, contact))
-    :halved(first, second) => first.has_with(other, contact) or second.has_with(other, contact)
-  }
+  (larger, smaller) = if @extent() < other.extent() { (other, self) } else { (self, other) }
+  (first, second) =
+    larger.halves() else return larger.edges.any(edge => smaller.has_with_edge(edge, contact))
+
+  first.has_with(smaller, contact) or second.has_with(smaller, contact)
 }
 
 fn Stretch.extent(self) -> Int {
-  @bounds.high.x - @bounds.low.x + @bounds.high.y - @bounds.low.y
+  Bounds { low, high } = @tree.bounds
+  high.x - low.x + high.y - low.y
 }
 
-fn Stretch.has_with_edge(self, other: Segment, contact: Contact) -> Bool {
-  claim result == any edge in @edges() { contact.is_between(edge, other) }
+inline fn Stretch.has_with_edge(self, other: Segment, contact: Contact) -> Bool {
+  claim result == any edge in @edges { contact.is_between(edge, other) }
 
-  if not contact.is_possible(@bounds, other.bounds()) { return false }
-  match @body {
-    :short(edges) => edges.any(edge => contact.is_between(edge, other))
-    :halved(first, second) =>
-      first.has_with_edge(other, contact) or second.has_with_edge(other, contact)
-  }
+  contact.is_possible(@tree.bounds, other.bounds()) and @search_for_edge(other, contact)
+}
+
+fn Stretch.search_for_edge(self, other: Segment, contact: Contact) -> Bool {
+  claim result == any edge in @edges { contact.is_between(edge, other) }
+
+  (first, second) = @halves() else return @edges.any(edge => contact.is_between(edge, other))
+  first.has_with_edge(other, contact) or second.has_with_edge(other, contact)
 }
 
 // Whether any of its edges has the contact with the circle.
 pub fn Stretch.has_with_circle(self, circle: Circle, contact: Contact) -> Bool {
-  claim result == any edge in @edges() { contact.is_with_circle(circle, edge) }
+  claim result == any edge in @edges { contact.is_with_circle(circle, edge) }
 
-  if not contact.is_possible(circle.bounds(), @bounds) { return false }
-  match @body {
-    :short(edges) => edges.any(edge => contact.is_with_circle(circle, edge))
-    :halved(first, second) =>
-      first.has_with_circle(circle, contact) or second.has_with_circle(circle, contact)
-  }
+  if not contact.is_possible(circle.bounds(), @tree.bounds) { return false }
+  (first, second) = @halves() else return @edges.any(edge => contact.is_with_circle(circle, edge))
+  first.has_with_circle(circle, contact) or second.has_with_circle(circle, contact)
 }

@@ -40,7 +40,9 @@ pub proof fn normal_forms_agree(a: Shape, b: Shape) {
   about a.is_same_as(b)
   claim a.normal_form() == b.normal_form()
 
-  if (a.form, b.form) is (:polygon(edges), :polygon(others)) {
+  if (a.form, b.form) is (:polygon(chain), :polygon(other_chain)) {
+    spec edges = chain.edges
+    spec others = other_chain.edges
     prove every first in 0..edges.size {
       if others == edges[first..] + edges[..first]
           or others == (edges[first..] + edges[..first]).map(edge => edge.reversed()).reversed() {
@@ -74,14 +76,14 @@ pub proof fn met_shapes_are_near(a: Shape, b: Shape, gap: Length) {
 
   match (a.form, b.form) {
     (:circle(first), :circle(second)) => geometry.met_circles_are_near(first, second, gap)
-    (:circle(circle), :polygon(edges)) | (:polygon(edges), :circle(circle)) => {
-      if edges.first_where(each => circle.meets_segment(each)) is some(edge) {
+    (:circle(circle), :polygon(chain)) | (:polygon(chain), :circle(circle)) => {
+      if chain.edges.first_where(each => circle.meets_segment(each)) is some(edge) {
         geometry.met_segment_is_near(circle, edge, gap)
       }
     }
-    (:polygon(edges), :polygon(others)) => {
-      prove every edge in edges {
-        every other in others {
+    (:polygon(chain), :polygon(other_chain)) => {
+      prove every edge in chain.edges {
+        every other in other_chain.edges {
           if other.meets(edge) { other.is_near(edge, gap) }
         }
       }
@@ -109,9 +111,10 @@ proof fn shapes_are_near_at(a: Shape, b: Shape, p: FinePoint, q: FinePoint, gap:
   require a.has(p), b.has(q), p.is_near(q, gap)
   claim parts_are_near(a, b, gap)
 
-  if a.form is :polygon(edges) and edges.first_where(each => each.has(p)) is some(edge) {
+  if a.form is :polygon(chain) and chain.edges.first_where(each => each.has(p)) is some(edge) {
     if b.form is :circle(circle) { geometry.circle_is_near_segment_at(circle, edge, q, p, gap) }
-    if b.form is :polygon(others) and others.first_where(each => each.has(q)) is some(other) {
+    if b.form is :polygon(other_chain)
+        and other_chain.edges.first_where(each => each.has(q)) is some(other) {
       geometry.segments_are_near_at(other, edge, q, p, gap)
     }
   }
@@ -120,7 +123,7 @@ proof fn shapes_are_near_at(a: Shape, b: Shape, p: FinePoint, q: FinePoint, gap:
     if b.form is :circle(other) { geometry.circles_are_near_at(circle, other, p, q, gap) }
 
     // This mirrors the first case.
-    if b.form is :polygon(edges) and edges.first_where(each => each.has(q)) is some(edge) {
+    if b.form is :polygon(chain) and chain.edges.first_where(each => each.has(q)) is some(edge) {
       geometry.circle_is_near_segment_at(circle, edge, p, q, gap)
     }
   }
