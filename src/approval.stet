@@ -2,9 +2,10 @@
 import ./cards { Bed, Card, Machine, Material }
 import ./geometry { Length, Point }
 import ./jobs { Job }
+import ./lengths { show_length }
 import ./problems { Problem, Refusal }
 import ./requests { Request, WholeCopy }
-import ./settings { Operation, Settings, show_length }
+import ./settings { Operation, Settings }
 import ./shapes { NormalForm, Shape, parts_are_near, parts_meet }
 
 pub data Outline {

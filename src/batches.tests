@@ -1,5 +1,5 @@
 import ./jobs
-import ./settings { show_length }
+import ./lengths { show_length }
 
 // Lines 1 to 4.
 const tag = "part tag\nrect edge 0,0 30,20 op=cut,passes=2\ncircle hole 5,5 2 op=cut\nend"

@@ -1,6 +1,7 @@
 // The shop's material card: its machine, and what may be done to each material.
 import unicode
-import ./geometry { Bounds, Length, max_coordinate }
+import ./geometry { Bounds, Length }
+import ./lengths
 import ./options { is_well_formed, value_in }
 import ./problems { Problem, Refusal }
 import ./settings { Choices, Operation, Quantity, Recipe, Settings, Speed, spells }
@@ -251,7 +252,7 @@ fn read_machine(list: Str) -> Machine {
 
   var machine = Machine { spacing: read_spacing(spacing), travel: settings.read_speed(travel) }
   if values.get("bed") is some(size) { machine.bed = read_bed(size) }
-  if values.get("gap") is some(length) { machine.gap = read_length("the gap", length) }
+  if values.get("gap") is some(length) { machine.gap = lengths.read_positive("the gap", length) }
   machine
 }
 
@@ -265,17 +266,8 @@ fn read_bed(size: Str) -> Bed {
     else fail Problem { message: "expected bed=WIDTHxHEIGHT, but found \"{size}\"" }
 
   Bed {
-    width: read_length("the bed's width", width),
-    height: read_length("the bed's height", height),
-  }
-}
-
-// Reads millimeters, and returns micrometers.
-fn read_length(name: Str, text: Str) -> Length {
-  if Quantity.read(text) is some(mm) and Length.of(mm.units) is some(length) { return length }
-  limit = max_coordinate / 1000
-  fail Problem {
-    message: "{name} \"{text}\" isn't a length from 0.001 to {limit} mm, with up to 3 decimals",
+    width: lengths.read_positive("the bed's width", width),
+    height: lengths.read_positive("the bed's height", height),
   }
 }
 

@@ -1,5 +1,6 @@
 // How a copy lies, compared with the part as it's drawn.
 import ./geometry { Point, Segment, max_coordinate, squared_distance }
+import ./lengths
 import ./problems { Problem }
 
 pub table Turn   | degrees: Int {
@@ -55,6 +56,5 @@ pub fn Motion.apply(self, point: Point) -> Point {
   }
 
   if x.abs() <= max_coordinate and y.abs() <= max_coordinate { return Point { x, y } }
-  limit = max_coordinate / 1000
-  fail Problem { message: "a copy would have a corner or center beyond -{limit} to {limit} mm" }
+  fail Problem { message: "a copy would have a corner or center beyond {lengths.signed_range}" }
 }

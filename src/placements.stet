@@ -1,9 +1,9 @@
 // What a place line asks for.
 import ./geometry { Point }
+import ./lengths { read_point, spells_point }
 import ./motions { Motion, Turn }
 import ./options { is_well_formed, value_in }
 import ./problems { Problem }
-import ./requests { read_length, read_point, spells_point }
 import ./settings { Quantity, spells }
 
 pub type Count = Int where it >= 1
@@ -92,7 +92,7 @@ fn read_step(text: Str) -> Point {
   (x, some(y)) = text.cut('x')
     else fail Problem { message: "expected step=DXxDY, but found \"{text}\"" }
 
-  Point { x: read_length(x), y: read_length(y) }
+  Point { x: lengths.read_signed(x), y: lengths.read_signed(y) }
 }
 
 fn read_yes_or_no(name: Str, values: Map<Text, Text>) -> Bool {

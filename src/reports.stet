@@ -4,9 +4,10 @@ import unicode { Align }
 import ./approval { Outline }
 import ./cards { Machine }
 import ./estimates { Estimate }
+import ./lengths { show_length }
 import ./plans { Plan }
 import ./problems { Refusal }
-import ./settings { show, show_length, spells }
+import ./settings { show, spells }
 
 table Column | heading: Str | align: Align {
   step       | "Step"       | :right

@@ -1,5 +1,6 @@
 // An outline as its member wrote it, before it's checked against the card.
-import ./geometry { Circle, Point, Radius, max_coordinate }
+import ./geometry { Circle, Point, Radius }
+import ./lengths { read_point, spells_point }
 import ./options { is_well_formed, value_in }
 import ./problems { Problem }
 import ./settings { Choices, Operation, Quantity, spells }
@@ -71,12 +72,6 @@ spec fn describes(kind: [u8], numbers: [Text], shape: Shape) -> Bool {
   }
 }
 
-pub spec fn spells_point(word: [u8], point: Point) -> Bool {
-  word.cut(',') is (x, some(y))
-    and spells(x, Quantity.units(point.x))
-    and spells(y, Quantity.units(point.y))
-}
-
 // An outline's line has its kind of shape, its name, its numbers and then its options.
 pub fn read(statement: Statement) -> Request {
   claim if succeeds { result.is_written_as(statement) }
@@ -131,29 +126,10 @@ fn read_shape(kind: ShapeKind, words: [Text]) -> Shape {
     }
     :circle => {
       [center, size] = words else fail usage(kind)
-      radius = Radius.of(read_length(size))
+      radius = Radius.of(lengths.read_signed(size))
         else fail Problem { message: "the radius has to be above 0" }
       Shape.circle(Circle { center: read_point(center), radius })
     }
     :polygon => Shape.polygon(words.map(word => read_point(word)))
-  }
-}
-
-pub fn read_point(word: Str) -> Point {
-  claim if succeeds { spells_point(word, result) }
-
-  (x, some(y)) = word.cut(',') else fail Problem { message: "expected X,Y, but found \"{word}\"" }
-  Point { x: read_length(x), y: read_length(y) }
-}
-
-// Reads millimeters, and returns micrometers.
-pub fn read_length(text: Str) -> Int {
-  if Quantity.read(text) is some(mm) and -max_coordinate <= mm.units <= max_coordinate {
-    return mm.units
-  }
-
-  limit = max_coordinate / 1000
-  fail Problem {
-    message: "\"{text}\" isn't a length from -{limit} to {limit} mm, with up to 3 decimals",
   }
 }

@@ -161,6 +161,3 @@ pub fn show(quantity: Quantity) -> Text {
   short = quantity.text().without_trailing_zeros()
   if Quantity.read(short) == quantity { short } else { quantity.text() }
 }
-
-// In millimeters.
-pub fn show_length(micrometers: Int) -> Text { show(Quantity.units(micrometers)) }
