@@ -120,12 +120,14 @@ spec fn is_kept(materials: Map<Text, Material>, written: [Statement], at: Int) -
 // Whether a material's lines run from its name down to this line, with nothing to end them.
 spec fn is_under_material(line: Int, written: [Statement], lines: [Str]) -> Bool {
   any named in written {
-    named.words is ["material", _] and named.line <= line and has_no_end(lines, named.line, line)
+    named.words is ["material", _]
+      and named.line <= line
+      and material_goes_on(lines, named.line, line)
   }
 }
 
 // Whether no line after the one numbered `above`, down to `last`, ends a material.
-spec fn has_no_end(lines: [Str], above: Int, last: Int) -> Bool {
+spec fn material_goes_on(lines: [Str], above: Int, last: Int) -> Bool {
   every index, line in lines {
     if above <= index < last { not ends_material(line) }
   }
@@ -159,8 +161,9 @@ pub fn read(text: Str) -> Card {
   claim if succeeds { statements.with_line_feeds(text).ends_with("\n") }
 
   var draft = Draft {}
-  written = statements.split(text)
-  lines = statements.with_line_feeds(text).lines()
+  plain_text = statements.with_line_feeds(text)
+  lines = plain_text.lines()
+  written = statements.of_lines(lines)
   for at, statement in written {
     invariant draft.latest == last_material(written[..at])
     invariant are_written(draft.materials, written)
@@ -173,13 +176,16 @@ pub fn read(text: Str) -> Card {
       at > 0 and is_under_material(written[at - 1].line, written, lines)
     }
 
+    // The prover finds this by itself, but only after a long search.
+    invariant if draft.machine is some(given) { given.is_written_in(written) }
+
     above = if at == 0 { 0 } else { written[at - 1].line }
     if draft.end is none { draft.end = first_end(lines, above, statement.line) }
     draft.add(statement.words) catch problem { fail problem.at(statement.line) }
   }
 
   machine = draft.machine else fail Refusal { line: none, message: "there's no machine line" }
-  if not statements.with_line_feeds(text).ends_with("\n") {
+  if not plain_text.ends_with("\n") {
     message = "this line has no line ending, so the card may have been cut short"
     fail Refusal { line: lines.size, message }
   }
@@ -189,7 +195,7 @@ pub fn read(text: Str) -> Card {
 
 fn first_end(lines: [Str], above: Int, last: Int) -> Int? {
   require 0 <= above <= last <= lines.size
-  claim (result is none) == has_no_end(lines, above, last)
+  claim (result is none) == material_goes_on(lines, above, last)
 
   for index in above..last {
     if ends_material(lines[index]) { return index + 1 }

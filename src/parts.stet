@@ -19,7 +19,7 @@ pub data Layout {
 }
 
 // Whether no end line comes between the two lines.
-spec fn has_no_end(written: [Statement], above: Int, below: Int) -> Bool {
+spec fn has_no_end_line(written: [Statement], above: Int, below: Int) -> Bool {
   every statement in written {
     if above < statement.line < below { not statement.begins_with("end") }
   }
@@ -27,7 +27,9 @@ spec fn has_no_end(written: [Statement], above: Int, below: Int) -> Bool {
 
 pub spec fn is_within_part(line: Int, written: [Statement]) -> Bool {
   any heading in written {
-    heading.begins_with("part") and heading.line < line and has_no_end(written, heading.line, line)
+    heading.begins_with("part")
+      and heading.line < line
+      and has_no_end_line(written, heading.line, line)
   }
 }
 
@@ -36,7 +38,7 @@ pub spec fn Part.is_written_in(self, written: [Statement], name: Text) -> Bool {
   @line < @end
     and (any heading in written { heading.line == @line and heading.words == ["part", name] })
     and (any last in written { last.line == @end and last.begins_with("end") })
-    and has_no_end(written, @line, @end)
+    and has_no_end_line(written, @line, @end)
 }
 
 pub spec fn places(statement: Statement, name: Text) -> Bool {

@@ -34,8 +34,13 @@ pub fn split(text: Str) -> List<Statement> {
     every i in 0..j { result[i].line < result[j].line }
   }
 
+  of_lines(with_line_feeds(text).lines())
+}
+
+// The same, for a caller that needs the lines too.
+pub fn of_lines(lines: [Str]) -> List<Statement> {
   var statements = List<Statement>()
-  for index, line in with_line_feeds(text).lines() {
+  for index, line in lines {
     words = split_words(line)
     if not words.is_empty() { statements.push(Statement { line: index + 1, words }) }
   }
