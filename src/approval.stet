@@ -197,14 +197,17 @@ fn settle(request: Request, material: Material) -> Outline {
   Outline { line, name, shape, operation, settings: recipe.settle(choices), whole_copy }
 }
 
-// The refusals for the bed, clashes, the gap and repeats. A place line gets only its first.
+// The refusals for where outlines lie. A place line gets only its first.
 fn misfits(requests: [Request], machine: Machine) -> List<Refusal> {
   claim result.is_empty()
     == (stays_on_bed(requests, machine.bed)
       and keeps_cuts_apart(requests, machine.gap)
       and repeats_no_mark(requests))
 
-  found = overhangs(requests, machine.bed) + clashes(requests, machine.gap) + repeats(requests)
+  found = find_overhangs(requests, machine.bed)
+    + find_close_cuts(requests, machine.gap)
+    + find_repeats(requests)
+
   var refusals = List<Refusal>()
   for misfit in found.sorted_by(each => each.at) {
     request = requests[misfit.at]
@@ -215,7 +218,7 @@ fn misfits(requests: [Request], machine: Machine) -> List<Refusal> {
   refusals
 }
 
-fn overhangs(requests: [Request], limit: Bed?) -> List<Misfit> {
+fn find_overhangs(requests: [Request], limit: Bed?) -> List<Misfit> {
   claim result.is_empty() == stays_on_bed(requests, limit)
 
   bed = limit else return []
@@ -230,22 +233,23 @@ fn overhangs(requests: [Request], limit: Bed?) -> List<Misfit> {
 }
 
 // Cuts that meet can free a piece that neither one surrounds, or run over each other's piece.
-fn clash(a: Request, b: Request) -> Bool {
+fn cuts_meet(a: Request, b: Request) -> Bool {
   a.operation == :cut and b.operation == :cut and a.shape.meets(b.shape)
 }
 
 // The beam also frees scraps between cuts that are nearer than the gap.
-fn crowds(a: Request, b: Request, gap: Length) -> Bool {
+fn cuts_are_near(a: Request, b: Request, gap: Length) -> Bool {
   a.operation == :cut and b.operation == :cut and a.shape.is_near(b.shape, gap)
 }
 
-fn clashes(requests: [Request], gap: Length?) -> List<Misfit> {
+// The cuts that meet an earlier one, or come nearer to it than the gap.
+fn find_close_cuts(requests: [Request], gap: Length?) -> List<Misfit> {
   claim result.is_empty() == keeps_cuts_apart(requests, gap)
 
   var found = List<Misfit>()
   for at, request in requests {
     if request.operation != :cut { continue }
-    if clash_with(requests[..at], request, gap) is some(message) {
+    if why_too_close(requests[..at], request, gap) is some(message) {
       found.push(Misfit { at, message })
     }
   }
@@ -253,23 +257,25 @@ fn clashes(requests: [Request], gap: Length?) -> List<Misfit> {
   found
 }
 
-fn clash_with(earlier: [Request], request: Request, gap: Length?) -> Text? {
+// A cut that it meets is named ahead of one that it only comes near.
+fn why_too_close(earlier: [Request], request: Request, gap: Length?) -> Text? {
   claim (result is none) == every other in earlier { are_apart(request, other, gap) }
 
-  least = gap else return crossing(earlier, request)
+  least = gap else return describe_first_meeting(earlier, request)
 
   // Only a cut that's near can cross, so a good job needs just this one search.
-  at = try earlier.find_where(other => crowds(request, other, least))
-  crossing(earlier[at..], request)
-    else conflict(request, "is less than {show_length(least)} mm from", earlier[at])
+  at = try earlier.find_where(other => cuts_are_near(request, other, least))
+  describe_first_meeting(earlier[at..], request)
+    else describe_pair(request, "is less than {show_length(least)} mm from", earlier[at])
 }
 
-fn crossing(earlier: [Request], request: Request) -> Text? {
-  conflict(request, "crosses or touches", try earlier.first_where(other => clash(request, other)))
+fn describe_first_meeting(earlier: [Request], request: Request) -> Text? {
+  met = try earlier.first_where(other => cuts_meet(request, other))
+  describe_pair(request, "crosses or touches", met)
 }
 
 // A mark that's made twice can burn its line with more passes than the card allows.
-fn repeats(requests: [Request]) -> List<Misfit> {
+fn find_repeats(requests: [Request]) -> List<Misfit> {
   claim result.is_empty() == repeats_no_mark(requests)
 
   var found = List<Misfit>(), earliest = Map<(Operation, NormalForm), Size>()
@@ -287,7 +293,7 @@ fn repeats(requests: [Request]) -> List<Misfit> {
     if request.operation == :cut { continue }
     first = earliest.get_or_insert((request.operation, request.shape.normal_form()), i)
     if first != i {
-      found.push(Misfit { at: i, message: conflict(request, "repeats", requests[first]) })
+      found.push(Misfit { at: i, message: describe_pair(request, "repeats", requests[first]) })
     }
   }
 
@@ -295,7 +301,7 @@ fn repeats(requests: [Request]) -> List<Misfit> {
 }
 
 // Why the later of two outlines that have the same operation is refused.
-fn conflict(later: Request, fault: Str, earlier: Request) -> Text {
+fn describe_pair(later: Request, fault: Str, earlier: Request) -> Text {
   kind = later.operation.name
   "the {kind} {later.name} {fault} the {kind} {earlier.name} on line {earlier.standing_line()}"
 }
