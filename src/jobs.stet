@@ -64,68 +64,56 @@ pub fn read(text: Str) -> Job {
 
   written = statements.split(text)
   layout = parts.find(written)
-  Listing { material, requests: outlines, refusals: unread } = read_listing(written)
-  prove every outline in outlines {
-    layout.inner_lines.has(outline.line) == is_within_part(outline.line, written)
-  }
-
-  drawn = outlines.filter(request => layout.inner_lines.has(request.line))
-  prove drawn == outlines.filter(request => is_within_part(request.line, written))
+  Listing { material, requests: listed_outlines, refusals: unread } = read_listing(written)
+  (drawn, outside_parts) = split_by_parts(listed_outlines, layout.inner_lines, written)
   Placed { batches: made, refusals: unplaced } = batches.place_all(written, layout, drawn)
-  spec is_sound = unread.is_empty() and layout.refusals.is_empty() and unplaced.is_empty()
 
   // With no refusals, each part has a place line, and each place line has a first copy.
-  prove every outline in drawn {
-    if is_sound {
-      any batch in made { has_line(batch.outlines, outline.line) }
-    }
-  } by {
-    prove layout.has_placed_part_at(outline.line, written)
-    batches.drawn_outline_is_copied(outline, written, layout, drawn, made)
+  proof if unread.is_empty() and layout.refusals.is_empty() and unplaced.is_empty() {
+    batches.drawn_outlines_are_copied(written, layout, drawn, made)
   }
 
-  spec all = outlines
-  var ordinary = outlines
-  ordinary.retain(request => not layout.inner_lines.has(request.line))
-  prove ordinary == all.filter(request => not is_within_part(request.line, written))
-  running = merged(ordinary, made)
-  prove every outline in drawn {
-    if is_sound { has_line(running, outline.line) }
-  }
-
-  prove every outline in all {
-    if is_sound { has_line(running, outline.line) }
-  }
-
-  prove if is_sound {
-    every statement in written {
-      is_about_parts(statement)
-        or statement.begins_with("material")
-        or has_line(all, statement.line)
-    }
-  }
-
-  Job { material, requests: running, drawn, refusals: unread + layout.refusals + unplaced }
+  refusals = unread + layout.refusals + unplaced
+  Job { material, requests: merged(outside_parts, made), drawn, refusals }
 }
 
-// Puts each batch's outlines among the ordinary ones, at its place line.
-fn merged(take ordinary: List<Request>, take placed: List<Batch>) -> List<Request> {
-  claim is_permutation(result, old ordinary + (old placed).flat_map(batch => batch.outlines))
+// Returns the outlines that are within a part, and then the others.
+fn split_by_parts(
+  take outlines: List<Request>,
+  inner_lines: Set<Int>,
+  written: [Statement],
+) -> (List<Request>, List<Request>) {
+  proved require every outline in outlines {
+    inner_lines.has(outline.line) == is_within_part(outline.line, written)
+  }
+
+  claim result.0 == (old outlines).filter(request => is_within_part(request.line, written))
+  claim result.1 == (old outlines).filter(request => not is_within_part(request.line, written))
+
+  within = outlines.filter(outline => inner_lines.has(outline.line))
+  outlines.retain(outline => not inner_lines.has(outline.line))
+  (within, outlines)
+}
+
+// Puts each batch's outlines among those outside parts, at its place line.
+fn merged(take outside_parts: List<Request>, take placed: List<Batch>) -> List<Request> {
+  claim is_permutation(result, old outside_parts + (old placed).flat_map(batch => batch.outlines))
   claim every line: Int {
-    if has_line(old ordinary, line) or any batch in old placed { has_line(batch.outlines, line) } {
+    if has_line(old outside_parts, line)
+        or any batch in old placed { has_line(batch.outlines, line) } {
       has_line(result, line)
     }
   }
 
-  var all = ordinary
+  var to_run = outside_parts
   for at, batch in take placed {
-    invariant all == old ordinary + (old placed)[..at].flat_map(each => each.outlines)
+    invariant to_run == old outside_parts + (old placed)[..at].flat_map(each => each.outlines)
 
-    all.append(take batch.outlines)
+    to_run.append(take batch.outlines)
   }
 
-  all.sort_by(request => request.standing_line())
-  all
+  to_run.sort_by(request => request.standing_line())
+  to_run
 }
 
 fn read_listing(written: [Statement]) -> Listing {

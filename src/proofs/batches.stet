@@ -1,15 +1,17 @@
 // Why a job with no refusals has a copy of each outline that's drawn in a part.
 part of batches
 
-pub proof fn drawn_outline_is_copied(
-  outline: Request,
+pub proof fn drawn_outlines_are_copied(
   written: [Statement],
   layout: Layout,
   drawn: [Request],
   made: [Batch],
 ) {
-  require drawn.has(outline), layout.has_placed_part_at(outline.line, written)
-  require every _, part in layout.parts { part.end != outline.line }
+  require every outline in drawn {
+    layout.has_placed_part_at(outline.line, written)
+      and every _, part in layout.parts { part.end != outline.line }
+  }
+
   require every batch in made { batch.copies_its_part(layout, drawn) }
   require every statement in written {
     if statement.begins_with("place") {
@@ -17,11 +19,15 @@ pub proof fn drawn_outline_is_copied(
     }
   }
 
-  claim any batch in made { has_line(batch.outlines, outline.line) }
+  claim every outline in drawn {
+    any batch in made { has_line(batch.outlines, outline.line) }
+  }
 
-  prove every batch in made {
-    if layout.parts.get(batch.part_name) is some(part) and part.line < outline.line < part.end {
-      has_line(batch.outlines, outline.line)
+  prove every outline in drawn {
+    every batch in made {
+      if layout.parts.get(batch.part_name) is some(part) and part.line < outline.line < part.end {
+        has_line(batch.outlines, outline.line)
+      }
     }
   } by {
     if layout.parts.get(batch.part_name) is some(part) {
