@@ -1,6 +1,6 @@
 // Where outlines may lie, which the bed, the gap and repeats decide, and which of them run first.
 import ../main { verdict_on }
-import ./helpers { approved, refused, report_on, shop_card }
+import ./helpers { approved, printed_rows, refused, report_on, shop_card }
 
 test "a mark that's repeated is refused, whatever its name and settings" {
   expect report_on("", [
@@ -129,4 +129,14 @@ test "an engraving over a piece runs first, but not a score around it, with any 
     "Travel: 127.3 mm in 0.6 s",
     "Estimated time: 20 s",
   ])
+}
+
+test "marks that differ by a micrometer aren't repeats" {
+  marks = ["rect a 0,0 10,10 op=engrave,passes=2", "rect b 0,0 10,10.001 op=engrave,passes=2"]
+  expect printed_rows(report_on("", marks), ["Outline"]) == [["a"], ["b"]]
+}
+
+test "a mark that's beside a piece may run after it's cut, even within the gap" {
+  report = report_on("gap=1", ["rect piece 0,0 10,10 op=cut", "rect mark 10.001,0 20,10 op=score"])
+  expect printed_rows(report, ["Outline"]) == [["piece"], ["mark"]]
 }
