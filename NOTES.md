@@ -21,35 +21,42 @@ None.
     changes a setting.
 
 ## Other rules
-- A mark that crosses or touches a cut runs before it, and so does an engraving that covers its piece.
-  A score that only goes around a piece may run at any time.
-- An outline's passes run one after another. Each begins and ends at the outline's first corner, or
-  at a circle's point of greatest X.
-- The head starts at 0,0 and doesn't return there.
-- The estimate is length over speed, where an engraving's length is its area over the spacing. It
-  leaves out speeding up and turning, so a real job takes longer, most of all an engraving.
-- Numbers have at most three decimals, and are never rounded. Lengths run from -100,000 to 100,000 mm,
-  so neither the bed's sides nor the gap may be above that.
-- A number may have a sign. Any but `passes`, `copies`, `across` and `turn` may have decimals or an
-  exponent, as in 5e1.
-- A job has one material line, anywhere in the file, even within a part, and at least one outline.
-- Every faulty line of a job is reported, with the first fault in its shape or options. A line
-  with such a fault isn't yet compared with the bed or with other lines. Settings aren't compared
-  with the card until the material is on it. A card is refused at its first fault.
-- The bed, clashes, the gap and repeats are checked even if the material is missing or unlisted. One
-  line's refusals are the bed first, then a clash or a repeat, and then its settings. A place line
-  gets just the first of them, for the first of its copies' outlines that has any.
-- A repeat names the earliest mark of that shape. A cut names the earliest cut that it crosses or
-  touches, or if there's none, the earliest that's too near.
-- Names are single words, and case matters. An outline's name can't have "=" in it, and a polygon's
-  can't have "," either. Outlines may share a name, since the report gives their lines.
+
+### Text and numbers
 - A line ends at LF, CR LF, CR, a vertical tab, a form feed, or Unicode's NEL, LS or PS. One file may
   mix them.
-- A word that begins with "#" starts a comment. A comma may end a list of options.
-- A comment ends a material's lines only if its first word is just `material`, so `# Material` and
-  `# material:` don't. Tabs and no-break spaces count as spaces there. A machine line ends nothing.
+- A comma may end a list of options.
+- Numbers have at most three decimals, and are never rounded. A number may have a sign. Any but
+  `passes`, `copies`, `across` and `turn` may have decimals or an exponent, as in 5e1.
+- Lengths run from -100,000 to 100,000 mm, which also limits the bed's sides, the gap, and a place
+  line's X,Y and step. A later copy's 0,0 may lie beyond that, so long as its corners and centers don't.
+- Names are single words, and case matters. An outline's name can't have "=" in it. Outlines may share
+  a name, since the report gives their lines.
+
+### Cards and jobs
+- In a comment that ends a material's lines, tabs and no-break spaces count as spaces. A machine line
+  ends nothing.
+- A job's material line may be anywhere in the file, even within a part. A job needs an outline.
 - A polygon may repeat its first corner at its end. A corner that's repeated at once doesn't make a
   mark a different shape, but an extra corner along a side does.
+
+### Running and timing
+- The head starts at 0,0 and doesn't return there.
+- An outline's passes run one after another. Each begins and ends at the outline's first corner, or
+  at a circle's point of greatest X.
+- The estimate is length over speed, where an engraving's length is its area over the spacing.
+
+### Refusals
+- A card is refused at its first fault. A job's line is refused for the first fault in its shape or
+  options, and then isn't yet compared with the bed or with other lines.
+- The bed, crossing cuts, the gap and repeats are checked even if the material is missing or unlisted,
+  but settings aren't.
+- One line's refusals are the bed first, then a crossing, the gap or a repeat, and then its settings.
+  A place line's one refusal for where its copies lie is for the first of their outlines that has any.
+- A repeat names the earliest mark of that shape. A cut names the earliest cut that it crosses or
+  touches, or if there's none, the earliest that's too near.
+
+### Parts and whole copies
 - A part runs from its part line to the next `end`, even if either line is refused. A part line within
   a part begins nothing. If two parts share a name, place lines copy the first.
 - A part that's named only by a refused place line isn't also reported as never placed.
@@ -58,10 +65,8 @@ None.
   counts toward the 10,000 outlines, and the part's good outlines are still copied and judged.
 - Ordinary outlines don't count toward the 10,000. More than 10,000 copies are refused even if their
   part is empty.
-- A place line's X,Y and step are lengths like any other. A later copy's 0,0 may lie beyond the allowed
-  lengths, so long as its corners and centers don't.
-- Other work that lies on a whole copy's pieces runs before that copy begins. If one whole copy lies
-  inside another's cut, work on the inner one's pieces is on both, so it's the extra work of neither.
+- If one whole copy lies inside another's cut, work on the inner one's pieces is on both, so it's the
+  extra work of neither.
 - Whether `whole=yes` leaves a safe order is judged only once a job has no other refusal. If it leaves
-  none, some copies and outlines all wait for one another, and each place line with a whole
-  copy in such a tangle is refused once. It may be enough to change one of them.
+  none, some copies and outlines all wait for one another, and each place line with a whole copy in
+  such a tangle is refused once. It may be enough to change one of them.
