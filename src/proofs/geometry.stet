@@ -68,8 +68,9 @@ pub proof fn segments_meet_at(a: Segment, b: Segment, point: Point) {
   require a.passes_through(point), b.passes_through(point)
   claim a.meets(b)
 
+  // Each reaches the other's line, at that point.
   reaches_line_through(a, b, point)
-  reaches_line_through(b, a, point)
+  reaches_line_through(b, a, point)  // This mirrors the step above.
 }
 
 pub proof fn circles_meet_at(a: Circle, b: Circle, point: Point) {

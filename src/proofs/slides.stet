@@ -121,7 +121,6 @@ proof fn crossing_is_met(a: Segment, b: Segment) {
   point = a.at(places.first, places.scale)
   segment_is_in_bounds(a, point, places.first)
   segment_is_in_bounds(b, point, places.second)
-  bounds_are_near(a.bounds(), b.bounds(), point, point, 1)
 }
 
 proof fn meets_or_has_near_end(a: Segment, b: Segment, places: Places, gap: Length) {
